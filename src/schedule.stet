@@ -1,0 +1,50 @@
+// A run's pipetting schedule, and how much of each reagent it draws.
+import ./units { Nanolitres }
+
+pub type Channels = Int where it >= 1, "must be 1 or more"
+
+// One draw from a reagent's trough, on all of `channels` at once.
+pub data Aspiration { reagent: Text, volume_per_channel: Nanolitres, channels: Channels }
+
+// The reagent's total is too large for an Int, so it's more than any trough's capacity.
+pub data TooMuchToCount { reagent: Text }
+
+// The sum of the reagent's aspirations, plus the overage for every channel of each.
+pub spec fn drawn(schedule: [Aspiration], reagent: Str, overage: Int) -> Int {
+  schedule.sum(each => if each.reagent == reagent {
+    each.channels * each.volume_per_channel + each.channels * overage
+  } else {
+    0
+  })
+}
+
+pub spec fn draws_from(schedule: [Aspiration], reagent: Str) -> Bool {
+  any each in schedule { each.reagent == reagent }
+}
+
+fn Aspiration.added_to(self, total: Nanolitres, overage: Nanolitres) -> Nanolitres? {
+  per_channel = try @volume_per_channel.checked_add(overage)
+  total.checked_add(try per_channel.checked_mul(@channels))
+}
+
+// Returns what the run draws of each reagent, overage included, in order of first use.
+pub fn totals(schedule: [Aspiration], overage: Nanolitres) -> Map<Text, Nanolitres> {
+  claim if succeeds {
+    every reagent: Text { result.has(reagent) == draws_from(schedule, reagent) }
+  }
+
+  claim if succeeds {
+    every reagent, total in result { total == drawn(schedule, reagent, overage) }
+  }
+
+  claim if fails TooMuchToCount { reagent } { drawn(schedule, reagent, overage) > Int.max_value() }
+
+  var by_reagent = Map<Text, Nanolitres>()
+  for aspiration in schedule {
+    reagent = aspiration.reagent
+    by_reagent[reagent] = aspiration.added_to(by_reagent.get(reagent) else 0, overage)
+      else fail TooMuchToCount { reagent }
+  }
+
+  by_reagent
+}

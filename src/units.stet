@@ -1,0 +1,2 @@
+// A volume, in whole nanolitres.
+pub type Nanolitres = Int where it >= 0, "must be 0 or more"
