@@ -1,0 +1,26 @@
+// The robot's deck, and the troughs that stand on it.
+import ./units { Nanolitres }
+
+// A type of trough. Its dead volume is the liquid at the bottom that the tips can't reach.
+pub data Trough { name: Text, capacity: Nanolitres, dead_volume: Nanolitres }
+
+// The most that a run can draw from a full trough.
+pub fn Trough.usable(self) -> Int { @capacity - @dead_volume }
+
+// A position on the deck, with its trough.
+pub data Slot { position: Text, trough: Trough }
+
+pub type Deck { pub readonly slots: List<Slot> = [] }
+  claim @slots.all_distinct(slot => slot.position)
+
+pub fn Deck.new() -> Deck { Deck {} }
+
+// Returns false if the deck already has that position.
+pub fn Deck.add(edit self, take slot: Slot) -> Bool {
+  claim result == not (old @slots).any(each => each.position == old slot.position)
+  claim @slots == if result { old @slots + [old slot] } else { old @slots }
+
+  if @slots.any(each => each.position == slot.position) { return false }
+  @slots.push(slot)
+  true
+}
