@@ -1,6 +1,6 @@
 // Decides which reagent goes where, and how much of it to pour.
 import ./deck { Deck, Slot }
-import ./schedule { Aspiration, TooMuchToCount, drawn, draws_from, totals }
+import ./schedule { Aspiration, TooMuchToCount, drawn, drawn_so_far, draws_from, totals }
 import ./units { Nanolitres }
 
 pub data Pour { reagent: Text, fill: Nanolitres }
@@ -14,6 +14,26 @@ pub data Demand { reagent: Text, volume: Nanolitres }
 // The reagents that were left without a trough, largest first.
 pub data NoRoom { unplaced: List<Demand> }
 
+pub spec fn Station.holds(self, reagent: Str) -> Bool {
+  @pour is some(pour) and pour.reagent == reagent
+}
+
+spec fn follows_deck(stations: [Station], deck: Deck) -> Bool {
+  stations.size == deck.slots.size and every at, each in stations { each.slot == deck.slots[at] }
+}
+
+// Each pour is what one of the demands needs in that trough, and fits there.
+spec fn pours_meet(stations: [Station], demands: [Demand]) -> Bool {
+  every station in stations {
+    if station.pour is some(pour) {
+      pour.fill <= station.slot.trough.capacity and any demand in demands {
+        demand.reagent == pour.reagent
+          and pour.fill == demand.volume + station.slot.trough.dead_volume
+      }
+    }
+  }
+}
+
 fn Station.can_take(self, volume: Nanolitres) -> Bool {
   @pour is none and volume <= @slot.trough.usable()
 }
@@ -21,19 +41,41 @@ fn Station.can_take(self, volume: Nanolitres) -> Bool {
 // Of the empty troughs that are large enough, finds the first with the least dead volume, since
 // that much reagent is thrown away.
 fn best_station(stations: [Station], volume: Nanolitres) -> Size? {
+  claim if result is some(at) { at < stations.size and stations[at].can_take(volume) }
+  claim if result is none {
+    every station in stations { not station.can_take(volume) }
+  }
+
   at = try stations.find_min_by(each => (not each.can_take(volume), each.slot.trough.dead_volume))
   if stations[at].can_take(volume) { at } else { none }
 }
 
 fn largest_first(by_reagent: Map<Text, Nanolitres>) -> List<Demand> {
+  claim result.all_distinct(demand => demand.reagent)
+  claim every demand in result { by_reagent.get(demand.reagent) == demand.volume }
+  claim every reagent, _ in by_reagent {
+    any demand in result { demand.reagent == reagent }
+  }
+
   by_reagent.map((reagent, volume) => Demand { reagent, volume }).sorted_by(each => -each.volume)
 }
 
 // `demands` has to be largest first. A trough that holds one demand then holds every later one, so
 // no choice of trough can leave out a reagent that another choice would have made room for.
 fn place(demands: [Demand], deck: Deck) -> List<Station> {
+  proved require demands.all_distinct(demand => demand.reagent)
+  claim if succeeds { follows_deck(result, deck) and pours_meet(result, demands) }
+  claim if succeeds {
+    every demand in demands { result.count(station => station.holds(demand.reagent)) == 1 }
+  }
+
   var stations = deck.slots.map(slot => Station { slot, pour: none }), unplaced = List<Demand>()
-  for demand in demands {
+  for done, demand in demands {
+    invariant follows_deck(stations, deck) and pours_meet(stations, demands[..done])
+    invariant if unplaced.is_empty() {
+      every each in demands[..done] { stations.count(station => station.holds(each.reagent)) == 1 }
+    }
+
     if best_station(stations, demand.volume) is some(at) {
       fill = demand.volume + stations[at].slot.trough.dead_volume
       stations[at].pour = Pour { reagent: demand.reagent, fill }
@@ -48,5 +90,47 @@ fn place(demands: [Demand], deck: Deck) -> List<Station> {
 
 // Returns a station for each of the deck's positions, in the deck's order.
 pub fn set_up(schedule: [Aspiration], deck: Deck, overage: Nanolitres) -> List<Station> {
-  place(largest_first(totals(schedule, overage)), deck)
+  // The stations are the deck's, so no position comes up twice, to be given two reagents.
+  claim if succeeds { follows_deck(result, deck) }
+  claim if succeeds { result.all_distinct(station => station.slot.position) }
+
+  // Each fill is just what the run needs, and is within the trough's capacity.
+  claim if succeeds {
+    every station in result {
+      if station.pour is some(pour) {
+        draws_from(schedule, pour.reagent)
+          and pour.fill == drawn(schedule, pour.reagent, overage) + station.slot.trough.dead_volume
+          and pour.fill <= station.slot.trough.capacity
+      }
+    }
+  }
+
+  // Every reagent in the schedule is at exactly one position.
+  claim if succeeds {
+    every each in schedule { result.count(station => station.holds(each.reagent)) == 1 }
+  }
+
+  by_reagent = totals(schedule, overage)
+  prove every each in schedule { by_reagent.has(each.reagent) }
+  demands = largest_first(by_reagent)
+  prove every each in schedule {
+    any demand in demands { demand.reagent == each.reagent }
+  }
+
+  place(demands, deck)
+}
+
+// The harm that a fill has to prevent: at whatever point the run has reached, every channel of the
+// next aspiration finds its liquid above the dead volume, and the trough has never overflowed.
+pub proof fn never_runs_dry(schedule: [Aspiration], deck: Deck, overage: Nanolitres, step: Size) {
+  require step < schedule.size
+  claim every station in (set_up(schedule, deck, overage) catch _ { [] }) {
+    if station.pour is some(pour) and pour.reagent == schedule[step].reagent {
+      left = pour.fill - drawn(schedule[..step], pour.reagent, overage)
+      next = schedule[step].channels * (schedule[step].volume_per_channel + overage)
+      left - next >= station.slot.trough.dead_volume and left <= station.slot.trough.capacity
+    }
+  }
+
+  drawn_so_far(schedule, overage, step)
 }

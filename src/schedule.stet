@@ -48,3 +48,16 @@ pub fn totals(schedule: [Aspiration], overage: Nanolitres) -> Map<Text, Nanolitr
 
   by_reagent
 }
+
+// What's drawn before a step, and in it, is no more than what the whole run draws.
+pub proof fn drawn_so_far(schedule: [Aspiration], overage: Nanolitres, step: Size) {
+  require step < schedule.size
+
+  spec next = schedule[step]
+  spec before = drawn(schedule[..step], next.reagent, overage)
+  claim before >= 0
+  claim before + next.channels * (next.volume_per_channel + overage)
+    <= drawn(schedule, next.reagent, overage)
+
+  prove schedule == schedule[..step] + [next] + schedule[step + 1..]
+}
