@@ -1,4 +1,6 @@
 // Decides which reagent goes where, and how much of it to pour.
+part crowding
+
 import ./deck { Deck, Slot }
 import ./schedule { Aspiration, TooMuchToCount, drawn, drawn_so_far, draws_from, totals }
 import ./units { Nanolitres }
@@ -16,6 +18,12 @@ pub data NoRoom { unplaced: List<Demand> }
 
 pub spec fn Station.holds(self, reagent: Str) -> Bool {
   @pour is some(pour) and pour.reagent == reagent
+}
+
+spec fn is_largest_first(demands: [Demand]) -> Bool {
+  every i in 0..demands.size {
+    every j in 0..i { demands[j].volume >= demands[i].volume }
+  }
 }
 
 spec fn follows_deck(stations: [Station], deck: Deck) -> Bool {
@@ -51,7 +59,7 @@ fn best_station(stations: [Station], volume: Nanolitres) -> Size? {
 }
 
 fn largest_first(by_reagent: Map<Text, Nanolitres>) -> List<Demand> {
-  claim result.all_distinct(demand => demand.reagent)
+  claim result.all_distinct(demand => demand.reagent) and is_largest_first(result)
   claim every demand in result { by_reagent.get(demand.reagent) == demand.volume }
   claim every reagent, _ in by_reagent {
     any demand in result { demand.reagent == reagent }
@@ -63,7 +71,12 @@ fn largest_first(by_reagent: Map<Text, Nanolitres>) -> List<Demand> {
 // `demands` has to be largest first. A trough that holds one demand then holds every later one, so
 // no choice of trough can leave out a reagent that another choice would have made room for.
 fn place(demands: [Demand], deck: Deck) -> List<Station> {
-  proved require demands.all_distinct(demand => demand.reagent)
+  proved require demands.all_distinct(demand => demand.reagent) and is_largest_first(demands)
+  claim if fails NoRoom { unplaced } {
+    unplaced.size > 0
+      and every each in unplaced { demands.has(each) and is_crowded(demands, deck, each.volume) }
+  }
+
   claim if succeeds { follows_deck(result, deck) and pours_meet(result, demands) }
   claim if succeeds {
     every demand in demands { result.count(station => station.holds(demand.reagent)) == 1 }
@@ -72,6 +85,11 @@ fn place(demands: [Demand], deck: Deck) -> List<Station> {
   var stations = deck.slots.map(slot => Station { slot, pour: none }), unplaced = List<Demand>()
   for done, demand in demands {
     invariant follows_deck(stations, deck) and pours_meet(stations, demands[..done])
+    invariant stations.count(station => station.pour is not none) <= done
+    invariant every each in unplaced {
+      demands.has(each) and is_crowded(demands, deck, each.volume)
+    }
+
     invariant if unplaced.is_empty() {
       every each in demands[..done] { stations.count(station => station.holds(each.reagent)) == 1 }
     }
@@ -80,6 +98,10 @@ fn place(demands: [Demand], deck: Deck) -> List<Station> {
       fill = demand.volume + stations[at].slot.trough.dead_volume
       stations[at].pour = Pour { reagent: demand.reagent, fill }
     } else {
+      prove deck.slots.count(slot => demand.volume <= slot.trough.usable())
+        <= stations.count(station => station.pour is not none)
+      prove demands[..done + 1].count(each => demand.volume <= each.volume) == done + 1
+      prove demands.count(each => demand.volume <= each.volume) > done
       unplaced.push(demand)
     }
   }
@@ -110,11 +132,34 @@ pub fn set_up(schedule: [Aspiration], deck: Deck, overage: Nanolitres) -> List<S
     every each in schedule { result.count(station => station.holds(each.reagent)) == 1 }
   }
 
+  // A refusal names reagents of the schedule. However the deck is set out, it has no room for one
+  // of those together with all the reagents that draw as much or more.
+  claim if fails TooMuchToCount { reagent } { drawn(schedule, reagent, overage) > Int.max_value() }
+  claim if fails NoRoom { unplaced } {
+    unplaced.size > 0 and every named in unplaced {
+      draws_from(schedule, named.reagent)
+        and named.volume == drawn(schedule, named.reagent, overage)
+        and every layout: List<Text> {
+          leaves_one_out(layout, schedule, deck, overage, named.volume)
+        }
+    }
+  }
+
   by_reagent = totals(schedule, overage)
   prove every each in schedule { by_reagent.has(each.reagent) }
   demands = largest_first(by_reagent)
   prove every each in schedule {
     any demand in demands { demand.reagent == each.reagent }
+  }
+
+  prove every named in demands {
+    every layout: List<Text> {
+      if is_crowded(demands, deck, named.volume) {
+        leaves_one_out(layout, schedule, deck, overage, named.volume)
+      }
+    }
+  } by {
+    crowding_leaves_one_out(demands, deck, named.volume, layout)
   }
 
   place(demands, deck)
