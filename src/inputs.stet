@@ -1,0 +1,76 @@
+// Reads the schedule, the trough types and the deck layout from CSV.
+import csv
+import ./deck { Deck, Slot, Trough }
+import ./rows { BadRow, Name, each_row, spelling_key }
+import ./schedule { Aspiration, Channels }
+import ./units { Nanolitres }
+
+data AspirationRow is csv.Csv {
+  reagent: Name,
+  volume_per_channel_nl: Nanolitres,
+  channels: Channels,
+}
+
+data TroughRow is csv.Csv { trough: Name, capacity_nl: Nanolitres, dead_volume_nl: Nanolitres }
+data SlotRow is csv.Csv { position: Name, trough: Name }
+
+// Two spellings of a name are refused. As two reagents they might put one liquid at two positions,
+// and as one they might mix up "1 mM" with "1 MM".
+pub fn parse_schedule(text: Str) -> List<Aspiration> {
+  var schedule = List<Aspiration>(), spellings = Map<Text, Text>()
+  each_row<AspirationRow>(text, (line, row) => {
+    first = spellings.get_or_insert(spelling_key(row.reagent), row.reagent)
+    if first != row.reagent {
+      fail BadRow {
+        line,
+        problem: "\"{row.reagent}\" looks like \"{first}\": spell them the same, or rename one",
+      }
+    }
+
+    schedule.push(Aspiration {
+      reagent: row.reagent,
+      volume_per_channel: row.volume_per_channel_nl,
+      channels: row.channels,
+    })
+  })
+
+  schedule
+}
+
+// Returns the trough types by their spelling keys.
+pub fn parse_troughs(text: Str) -> Map<Text, Trough> {
+  var troughs = Map<Text, Trough>()
+  each_row<TroughRow>(text, (line, row) => {
+    key = spelling_key(row.trough)
+    if troughs.has(key) {
+      fail BadRow { line, problem: "trough \"{row.trough}\" is listed twice" }
+    }
+
+    if row.dead_volume_nl > row.capacity_nl {
+      fail BadRow { line, problem: "dead_volume_nl is more than capacity_nl" }
+    }
+
+    troughs[key] = Trough {
+      name: row.trough,
+      capacity: row.capacity_nl,
+      dead_volume: row.dead_volume_nl,
+    }
+  })
+
+  troughs
+}
+
+// `troughs` is what `parse_troughs` returned.
+pub fn parse_deck(text: Str, troughs: Map<Text, Trough>) -> Deck {
+  var deck = Deck.new(), positions = Set<Text>()
+  each_row<SlotRow>(text, (line, row) => {
+    trough = troughs.get(spelling_key(row.trough))
+      else fail BadRow { line, problem: "\"{row.trough}\" isn't one of the trough types" }
+    is_new = positions.add(spelling_key(row.position))
+    if not (is_new and deck.add(Slot { position: row.position, trough })) {
+      fail BadRow { line, problem: "position \"{row.position}\" is listed twice" }
+    }
+  })
+
+  deck
+}

@@ -1,0 +1,75 @@
+const schedule_header = "reagent,volume_per_channel_nl,channels\n"
+const troughs_header = "trough,capacity_nl,dead_volume_nl\n"
+
+fn problem_in(parse: fn() fails BadRow) -> Text {
+  parse() catch bad { return "{bad.line}: {bad.problem}" }
+  "none"
+}
+
+fn schedule_problem(rows: Str) -> Text {
+  problem_in(() => { _ = parse_schedule("{schedule_header}{rows}") })
+}
+
+fn troughs_problem(rows: Str) -> Text {
+  problem_in(() => { _ = parse_troughs("{troughs_header}{rows}") })
+}
+
+fn deck_with(rows: Str) -> Deck {
+  parse_deck("position,trough\n{rows}", parse_troughs("{troughs_header}Deep,900,50\n"))
+}
+
+fn deck_problem(rows: Str) -> Text {
+  problem_in(() => { _ = deck_with(rows) })
+}
+
+test "a schedule is read as a spreadsheet saves it" {
+  text = "\u{feff}Step,Channels, Reagent ,volume_per_channel_nl\r\n"
+    + "1,8,\"Tris, pH 8\",50000\r\n,,,\r\n\r\n2, 1 , Enzyme , 0\r\n"
+  expect parse_schedule(text) == [
+    Aspiration { reagent: "Tris, pH 8", volume_per_channel: 50_000, channels: 8 },
+    Aspiration { reagent: "Enzyme", volume_per_channel: 0, channels: 1 },
+  ]
+}
+
+test "a volume is a whole number of nanolitres, on at least one channel" {
+  expect schedule_problem("a,1,1\na,-1,1") == "3: volume_per_channel_nl must be 0 or more"
+  expect schedule_problem("a,1,0") == "2: channels must be 1 or more"
+  volume = each("1.5", "1.500", "", "5 uL", "1e3", "\"1,000\"", "9223372036854775808")
+  expect schedule_problem("a,{volume},1").starts_with("2: volume_per_channel_nl ")
+}
+
+test "a name can't be blank, or break the sheet's lines" {
+  name = each("", "\u{a0}", "\u{200b}", "\"a\nb\"", "a\u{1b}[2J", "a\u{202e}b")
+  expect schedule_problem("{name},1,1").starts_with("2: reagent ")
+}
+
+test "one reagent can't be spelled in two ways" {
+  other = each("wash 1", "Wash  1", "Wash1", "Wash\u{a0}1", "Wash 1\u{200b}")
+  expect schedule_problem("Wash 1,1,1\nWash 2,1,1\nWash 1,1,1\n{other},1,1")
+    == "5: \"{other}\" looks like \"Wash 1\": spell them the same, or rename one"
+}
+
+test "a file with no header, a missing column or a broken row is refused" {
+  expect parse_schedule("") fails BadRow { line: 1, problem: "there's no column called reagent" }
+  expect parse_schedule("reagent,volume_per_channel_nl\n") fails BadRow {
+    line: 1,
+    problem: "there's no column called channels",
+  }
+
+  expect schedule_problem(each("a,1,000,8", "a,1", "\"a,1,1")).starts_with("2: ")
+}
+
+test "a deck takes its capacities and dead volumes from the trough types" {
+  trough = Trough { name: "Deep", capacity: 900, dead_volume: 50 }
+  expect deck_with("B1,Deep\nA1,deep\n").slots
+    == [Slot { position: "B1", trough }, Slot { position: "A1", trough }]
+}
+
+test "mistakes in the trough types and the deck are refused" {
+  expect troughs_problem("Deep,9,1\ndeep,8,1") == "3: trough \"deep\" is listed twice"
+  expect troughs_problem("Deep,9,10") == "2: dead_volume_nl is more than capacity_nl"
+  expect troughs_problem("Deep,9,-1") == "2: dead_volume_nl must be 0 or more"
+  expect deck_problem("A1,Wide") == "2: \"Wide\" isn't one of the trough types"
+  expect deck_problem("A1,Deep\nA1,Deep") == "3: position \"A1\" is listed twice"
+  expect deck_problem("A1,Deep\na 1,Deep") == "3: position \"a 1\" is listed twice"
+}

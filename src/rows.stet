@@ -1,0 +1,49 @@
+// What the CSV input files have in common.
+import csv
+import unicode
+
+// A mistake in an input file, and the line on which its row starts.
+pub data BadRow { line: Int, problem: Text }
+
+// A name goes on the sheet as it's written, so it has to be visible and can't break a line.
+pub type Name = Text where is_name(it), "must be a name, with no control characters"
+
+fn is_name(text: Str) -> Bool {
+  not spelling_key(text).is_empty() and not text.char_list().any(c => c.is_unsafe_to_print())
+}
+
+// Names that a person could take for one another have the same key. They may differ in case,
+// spacing, invisible characters, or how an accent was typed.
+pub fn spelling_key(name: Str) -> Text {
+  var visible = ""
+  for c in name.chars {
+    if not c.is_space() and not unicode.is_default_ignorable(c) { visible.push_char(c) }
+  }
+
+  unicode.name_key(visible)
+}
+
+// Passes each row to `handle`, with its line. Columns are found by name, and others are ignored.
+pub fn each_row<T: csv.Csv + Owned>(text: Str, handle: fn(Int, take T) fails BadRow) fails BadRow {
+  {
+    var reader = csv.named_reader(text, ',')
+    reader.rename_columns(name => name.trim().lower_ascii())
+    for column in csv.column_names<T>() {
+      if not reader.names.has(column) {
+        fail BadRow { line: 1, problem: "there's no column called {column}" }
+      }
+    }
+
+    while reader.next() {
+      // A spreadsheet writes a blank row as a line of commas.
+      if reader.row.all(cell => cell.is_blank()) { continue }
+      handle(reader.line, reader.decode<T>(csv.RecordOptions { trim_cells: true }))
+    }
+  } catch e {
+    fail match e {
+      BadRow(bad) => bad
+      csv.ParseError(bad) => BadRow { line: bad.line, problem: "{bad.kind.message()}" }
+      csv.RecordError(bad) => BadRow { line: bad.line, problem: "{bad.column} {bad.message}" }
+    }
+  }
+}
