@@ -1,0 +1,44 @@
+// Who is on shift, and when.
+import csv
+import smtp
+import time
+import ./rows { BadRow, Name, each_row }
+
+// A shift includes the moment of its start, but not that of its end.
+pub data Shift { operator: smtp.Mailbox, start: Moment, end: Moment }
+
+data ShiftRow is csv.Csv { operator: Name, email: Text, start: Text, end: Text }
+
+fn parse_time(text: Str, column: Str, line: Int) -> Moment {
+  time.parse(text) else fail BadRow {
+    line,
+    problem: "{column} must be a time with its offset, such as 2027-01-07T06:00:00+01:00",
+  }
+}
+
+pub fn parse(text: Str) -> List<Shift> {
+  var shifts = List<Shift>()
+  each_row<ShiftRow>(text, (line, row) => {
+    address = smtp.Address.parse_international(row.email)
+      else fail BadRow { line, problem: "email must be one address, such as ann@example.com" }
+    start = parse_time(row.start, "start", line)
+    end = parse_time(row.end, "end", line)
+    if end <= start { fail BadRow { line, problem: "end must be after start" } }
+    shifts.push(Shift { operator: smtp.Mailbox { name: row.operator, address }, start, end })
+  })
+
+  shifts
+}
+
+// During a handover this is the incoming shift, whose operator will still be there for the run.
+pub fn current_shift(shifts: [Shift], now: Moment) -> Shift? {
+  claim (result is not none) == any shift in shifts { shift.start <= now < shift.end }
+  claim if result is some(chosen) { shifts.has(chosen) and chosen.start <= now < chosen.end }
+  claim if result is some(chosen) {
+    every shift in shifts {
+      if shift.start <= now < shift.end { shift.start <= chosen.start }
+    }
+  }
+
+  shifts.filter(shift => shift.start <= now < shift.end).min_by(shift => now - shift.start)
+}
