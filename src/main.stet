@@ -1,22 +1,42 @@
-// The command: reads the input files, plans the deck, and prints the setup sheet.
+// The command: reads the input files, plans the deck, and prints and mails the setup sheet.
 import cli
 import io
 import printf
 import system
+import ./delivery { Mailer }
 import ./inputs
 import ./plan
+import ./roster
 import ./rows { BadRow }
 import ./schedule { TooMuchToCount }
 import ./sheet { Sheet }
 import ./units { Nanolitres }
 
-// Works out which reagent goes in which trough, and prints the deck setup sheet.
+// Nothing is printed or mailed for a schedule that was refused.
+claim before io.write_stdout(_) { plan.set_up returned _ }
+claim before Mailer.send(_, _, _) { plan.set_up returned _ }
+
+// Mail only goes to the operator whom the roster has on shift.
+claim before Mailer.send(_, _, operator) {
+  any roster.current_shift(_, _) returned found { found?.operator == operator }
+}
+
+claim never uses network except [Mailer.send]
+
+// Prints the deck setup sheet for a pipetting schedule, and mails it to the operator on shift.
+// Set SMTP to the relay's HOST:PORT, MAIL_FROM to the sender's address, and if the relay needs a
+// login, SMTP_LOGIN to user:password@HOST.
 data Options {
   schedule: cli.File,      // CSV of reagent, volume_per_channel_nl, channels
   deck: cli.File,          // CSV of position, trough
   troughs: cli.File,       // CSV of trough, capacity_nl, dead_volume_nl
   overage_nl: Nanolitres,  // the extra that each channel takes in each aspiration
+  roster: cli.File?,       // CSV of operator, email, start, end
+  no_mail: Bool,           // only print the sheet
+  no_tls: Bool,            // use a relay on this machine that has no TLS
 }
+  where no_mail or roster is not none,
+    "give --roster to mail the sheet, or --no-mail to only print it"
 
 Options is cli.Cli { schedule as "SCHEDULE" }
 
@@ -24,6 +44,7 @@ table Outcome | exit_code: u8 {
   refused     | 1
   bad_input   | 2
   not_sent    | 3
+  unconfirmed | 4
 }
 
 // Why a run stopped, with a line for each reason.
@@ -54,15 +75,45 @@ fn make_sheet(options: Options) -> Sheet {
   Sheet.new(printf.replace_control_chars("{options.schedule.path()}"), stations, options.overage_nl)
 }
 
-fn run(options: Options) {
-  setup = make_sheet(options)
-  io.write_stdout(setup.text) catch e { fail stop(:not_sent, "couldn't print the sheet: {e}") }
+fn print(setup: Sheet) {
+  io.write_stdout(setup.text) catch e {
+    fail stop(:not_sent, "the sheet couldn't be printed, and wasn't mailed: {e}")
+  }
 }
+
+// The sheet is printed first, so that the deck can be set up even if the mail can't be sent.
+fn print_and_mail(options: Options, roster_file: cli.File) {
+  mailer = Mailer.from_settings(not options.no_tls) catch e { fail stop(:bad_input, "{e}") }
+  shifts = load(roster_file, roster.parse)
+  setup = make_sheet(options)
+  print(setup)
+
+  now = Clock.now()
+  shift = roster.current_shift(shifts, now)
+    else fail stop(:not_sent, "the sheet wasn't mailed: nobody is on shift at {now}")
+  address = shift.operator.address.as_str()
+  mailer.send(setup, shift.operator) catch e {
+    fail match e {
+      :not_sent(why) => stop(:not_sent, "the sheet wasn't mailed to {address}: {why}")
+      :unconfirmed(why) => stop(:unconfirmed, "the sheet may not have reached {address}: {why}")
+    }
+  }
+
+  say("mailed the sheet to {shift.operator.name} <{address}>")
+}
+
+fn run(options: Options) {
+  if options.no_mail { return print(make_sheet(options)) }
+  print_and_mail(options, options.roster else panic("Options has a roster unless it's --no-mail"))
+}
+
+// Writes a line to standard error, with any control characters escaped.
+fn say(message: Str) { Log.line("deck-sheet: {system.unquoted_line(message)}") }
 
 fn main() -> u8 {
   options = cli.read<Options>("deck-sheet") catch e { return cli.report(e) }
   run(options) catch stopped {
-    for reason in stopped.reasons { Log.line("deck-sheet: {system.unquoted_line(reason)}") }
+    for reason in stopped.reasons { say(reason) }
     return stopped.outcome.exit_code
   }
 

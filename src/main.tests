@@ -1,12 +1,14 @@
 // These tests run the real main on a simulated machine.
-import server/scenarios { CommandResult, run_command, write_file }
+import server/scenarios { CommandResult, checkpoint, mail_relay_address, run_command, write_file }
 
 const example_schedule: [u8] = embed "../example/schedule.csv"
 const example_deck: [u8] = embed "../example/deck.csv"
 const example_troughs: [u8] = embed "../example/troughs.csv"
 
 const schedule_header = "reagent,volume_per_channel_nl,channels\n"
-const command = "schedule.csv --deck deck.csv --troughs troughs.csv --overage-nl 2000"
+
+const command =
+  "schedule.csv --deck deck.csv --troughs troughs.csv --overage-nl 2000 --roster roster.csv"
 
 // The fills were worked out by hand:
 //   Ethanol 80%     2 * 96 * 202,000 + 4,000,000
@@ -27,16 +29,35 @@ const example_sheet = """
 
   """
 
+const roster_header = "operator,email,start,end\n"
+const mailed_to_ben = "deck-sheet: mailed the sheet to Ben <ben@lab.example>\n"
+
+// A roster's row, with its hours counted from now.
+fn shift_row(name: Str, from_hour: Int, to_hour: Int) -> Text {
+  now = Moment.from_ms(checkpoint().at)
+  "{name},{name.lower_ascii()}@lab.example,{now + 1h * from_hour},{now + 1h * to_hour}\n"
+}
+
+// Runs a scene that has the example's files and a relay. Ben is on shift.
 fn in_lab(scene: fn()) {
+  in_lab_with(["SMTP={mail_relay_address("smtp")}", "MAIL_FROM=robot@lab.example"], scene)
+}
+
+fn in_lab_with(settings: [Str], scene: fn()) {
   scenarios.run(
     main,
     autostart: false,
+    settings: settings,
     files: [
       ("schedule.csv", example_schedule),
       ("deck.csv", example_deck),
       ("troughs.csv", example_troughs),
     ],
-    scene,
+    () => {
+      shifts = [shift_row("Ann", -9, -1), shift_row("Ben", -1, 7), shift_row("Cy", 7, 15)]
+      write_file("roster.csv", roster_header + shifts.join(""))
+      scene()
+    },
   )
 }
 
@@ -44,9 +65,43 @@ fn stopped(exit_code: Int, reasons: [Str]) -> CommandResult {
   CommandResult { exit_code, stderr: reasons.map(reason => "deck-sheet: {reason}\n").join("") }
 }
 
-test "the example's sheet is printed" with scenarios {
+test "the sheet is printed, and mailed to the operator on shift alone" with scenarios {
   in_lab(() => {
-    expect run_command(command) == CommandResult { stdout: example_sheet }
+    since = checkpoint()
+    expect run_command(command) == CommandResult { stdout: example_sheet, stderr: mailed_to_ben }
+    expect since.outgoing_calls("MAIL").size == 1
+    sent = since.outgoing_calls("MAIL ben@lab.example")[0]
+    expect sent.header("subject") == "Deck setup sheet for schedule.csv"
+    expect sent.header("from").contains("<robot@lab.example>")
+    expect sent.body.replace("\r\n", "\n").contains(example_sheet)
+  })
+}
+
+test "--no-mail only prints, and mail is never skipped without it" with scenarios {
+  in_lab(() => {
+    since = checkpoint()
+    without_roster = command.replace(" --roster roster.csv", "")
+    expect run_command("{command} --no-mail") == CommandResult { stdout: example_sheet }
+    expect run_command("{without_roster} --no-mail") == CommandResult { stdout: example_sheet }
+    expect run_command(without_roster).exit_code == 2
+    expect since.outgoing_calls("MAIL").is_empty()
+  })
+}
+
+test "a refused schedule isn't mailed" with scenarios {
+  in_lab(() => {
+    since = checkpoint()
+    expect run_command(command.replace("2000", "2000000")).exit_code == 1
+    expect since.outgoing_calls("MAIL").is_empty()
+  })
+}
+
+test "with nobody on shift, the sheet is only printed" with scenarios {
+  in_lab(() => {
+    write_file("roster.csv", roster_header + shift_row("Ann", -9, -1))
+    result = run_command(command)
+    expect result.exit_code == 3 and result.stdout == example_sheet
+    expect result.stderr.starts_with("deck-sheet: the sheet wasn't mailed: nobody is on shift at ")
   })
 }
 

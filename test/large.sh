@@ -10,7 +10,7 @@ awk 'BEGIN { print "position,trough"; for (i = 0; i < 1000; i++) print "P" i ",D
 printf 'trough,capacity_nl,dead_volume_nl\nDeep,341000,5000\n' > troughs.csv
 
 sheet_with_overage() {
-  "$PROGRAM" schedule.csv --deck deck.csv --troughs troughs.csv --overage-nl "$1"
+  "$PROGRAM" schedule.csv --deck deck.csv --troughs troughs.csv --overage-nl "$1" --no-mail
 }
 
 # Each reagent needs 1,000 * 8 * (40 + 2) + 5,000 nL, which is just what its trough holds.

@@ -1,0 +1,53 @@
+// Mails a sheet through the relay that the environment names.
+import settings
+import smtp
+import server/mail
+import ./sheet { Sheet }
+
+pub type Mailer { relay: mail.Relay, sender: smtp.Mailbox }
+
+// Each case holds the reason. After `unconfirmed`, the operator may have the mail.
+pub type Undelivered = not_sent(Text) | unconfirmed(Text)
+
+// Someone is waiting at the terminal, so a silent relay gets less time than the usual five minutes.
+const send_options = mail.Options { command_timeout: 30s, stall_timeout: 30s }
+
+pub fn Mailer.from_settings(uses_tls: Bool) -> Mailer {
+  address = settings.parsed("MAIL_FROM", text => smtp.Address.parse(text), "an email address")
+    else fail settings.invalid("MAIL_FROM", "is required")
+
+  // server/mail also accepts SMTP=log, and then reports success for a mail that goes nowhere.
+  _ = settings.peer("SMTP") else fail settings.invalid("SMTP", "is required")
+  var relay = if uses_tls { mail.relay("SMTP") } else { mail.relay_plain("SMTP") }
+  if settings.has("SMTP_LOGIN") { relay = relay.with_login_from_env("SMTP_LOGIN") }
+  Mailer { relay, sender: smtp.Mailbox { name: "Deck setup", address } }
+}
+
+fn describe(receipt: mail.Receipt) -> Text {
+  if receipt.connect_error is some(reason) { return "{reason}" }
+  if receipt.code == 0 {
+    return "the exchange with the relay broke off at {receipt.stage.name}"
+  }
+
+  "the relay answered {receipt.code} {receipt.message}"
+}
+
+// Makes one attempt. A second could give the operator two sheets, so that's left to the user.
+pub fn Mailer.send(self, sheet: Sheet, operator: smtp.Mailbox) {
+  claim if succeeds { mail.send returned :accepted(_) }
+
+  message = smtp.Mail {
+    sender: @sender,
+    to: [operator],
+    subject: sheet.title,
+    text: sheet.text,
+    html: "<pre>{sheet.text}</pre>",  // Keeps the columns lined up in any mail reader.
+  }
+
+  match mail.send(@relay, message, send_options) {
+    :accepted(_) => {}
+    :rejected(receipt) | :retry(receipt) => fail Undelivered.not_sent(describe(receipt))
+    :outcome_unknown(receipt) => fail Undelivered.unconfirmed(describe(receipt))
+    :partly_accepted(_) => panic("the mail has only one recipient")
+  }
+}
