@@ -12,24 +12,49 @@ pub type Undelivered = not_sent(Text) | unconfirmed(Text)
 // Someone is waiting at the terminal, so a silent relay gets less time than the usual five minutes.
 const send_options = mail.Options { command_timeout: 30s, stall_timeout: 30s }
 
+fn relay_from_settings(uses_tls: Bool) -> mail.Relay {
+  // server/mail also accepts SMTP=log, and then reports success for a mail that goes nowhere.
+  _ = settings.peer("SMTP") else fail settings.invalid("SMTP", "is required")
+
+  has_login = settings.has("SMTP_LOGIN")
+  if uses_tls {
+    relay = mail.relay("SMTP")
+    return if has_login { relay.with_login_from_env("SMTP_LOGIN") } else { relay }
+  }
+
+  if has_login {
+    fail settings.invalid("SMTP_LOGIN", "can't be used with --no-tls")
+  }
+
+  mail.relay_plain("SMTP") catch _ {
+    fail settings.invalid("SMTP", "has to be on this machine for --no-tls")
+  }
+}
+
 pub fn Mailer.from_settings(uses_tls: Bool) -> Mailer {
   address = settings.parsed("MAIL_FROM", text => smtp.Address.parse(text), "an email address")
     else fail settings.invalid("MAIL_FROM", "is required")
 
-  // server/mail also accepts SMTP=log, and then reports success for a mail that goes nowhere.
-  _ = settings.peer("SMTP") else fail settings.invalid("SMTP", "is required")
-  var relay = if uses_tls { mail.relay("SMTP") } else { mail.relay_plain("SMTP") }
-  if settings.has("SMTP_LOGIN") { relay = relay.with_login_from_env("SMTP_LOGIN") }
-  Mailer { relay, sender: smtp.Mailbox { name: "Deck setup", address } }
+  Mailer {
+    relay: relay_from_settings(uses_tls),
+    sender: smtp.Mailbox { name: "Deck setup", address },
+  }
 }
 
 fn describe(receipt: mail.Receipt) -> Text {
   if receipt.connect_error is some(reason) { return "{reason}" }
   if receipt.code == 0 {
-    return "the exchange with the relay broke off at {receipt.stage.name}"
+    return "the exchange with the relay broke off (stage: {receipt.stage.name})"
   }
 
-  "the relay answered {receipt.code} {receipt.message}"
+  // Here the relay refused nothing, but its greeting lacked something that the mail needs.
+  if receipt.stage is :hello and receipt.code == 250 {
+    if not receipt.is_server_fault { return "the relay doesn't take addresses that aren't ASCII" }
+    return "the relay doesn't offer TLS, or the password login that SMTP_LOGIN needs"
+  }
+
+  if receipt.stage is :sign_in { return "the relay answered {receipt.code} to the login" }
+  "the relay answered {receipt.code} {receipt.message.replace("\n", " ")}"
 }
 
 // Makes one attempt. A second could give the operator two sheets, so that's left to the user.

@@ -1,5 +1,8 @@
 // These tests run the real main on a simulated machine.
-import server/scenarios { CommandResult, checkpoint, mail_relay_address, run_command, write_file }
+import server/scenarios {
+  CommandResult, checkpoint, mail_relay_address, run_command, set_certificate_problem, set_peer,
+  write_file,
+}
 
 const example_schedule: [u8] = embed "../example/schedule.csv"
 const example_deck: [u8] = embed "../example/deck.csv"
@@ -143,5 +146,64 @@ test "the overage has to be given, and can't be negative" with scenarios {
   in_lab(() => {
     result = run_command(command.replace("--overage-nl 2000", each("", "--overage-nl=-1")))
     expect result.exit_code == 2 and result.stdout == "" and result.stderr.contains("--overage-nl")
+  })
+}
+
+test "a mistake in the mail's settings stops the run before anything is printed" with scenarios {
+  sender = "MAIL_FROM=robot@lab.example"
+  (settings, flag, reason): (List<Str>, Str, Str) = each(
+    (["SMTP=localhost:25"], "", "MAIL_FROM: is required"),
+    ([sender], "", "SMTP: is required"),
+    (
+      [sender, "SMTP=log"],
+      "",
+      "SMTP has to be HOST:PORT, with both parts, and no spaces or line breaks around it",
+    ),
+    (
+      [sender, "SMTP=relay.example:25"],
+      " --no-tls",
+      "SMTP: has to be on this machine for --no-tls",
+    ),
+    (
+      [sender, "SMTP=localhost:25", "SMTP_LOGIN=a:b@localhost"],
+      " --no-tls",
+      "SMTP_LOGIN: can't be used with --no-tls",
+    ),
+  )
+  in_lab_with(settings, () => {
+    expect run_command("{command}{flag}") == stopped(2, [reason])
+  })
+}
+
+fn expect_unsent() {
+  result = run_command(command)
+  expect result.exit_code == 3 and result.stdout == example_sheet
+  expect result.stderr.starts_with("deck-sheet: the sheet wasn't mailed to ben@lab.example: ")
+}
+
+test "a relay that's down is reported" with scenarios {
+  in_lab(() => {
+    set_peer("smtp", :down)
+    expect_unsent()
+  })
+}
+
+test "a relay whose certificate is wrong doesn't get the sheet" with scenarios {
+  in_lab(() => {
+    since = checkpoint()
+    set_certificate_problem("smtp", :wrong_host)
+    expect_unsent()
+    expect since.outgoing_calls("MAIL").is_empty()
+  })
+}
+
+test "whatever fails, the sheet is mailed at most once, and 0 means that it was" with scenarios {
+  in_lab(() => {
+    since = checkpoint()
+    result = simulate(() => run_command(command))
+    sent = since.outgoing_calls("MAIL")
+    expect sent.size <= 1
+    expect sent.all(call => call.body.replace("\r\n", "\n").contains(example_sheet))
+    if result.exit_code == 0 { expect sent.size == 1 }
   })
 }
