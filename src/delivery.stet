@@ -60,6 +60,9 @@ fn describe(receipt: mail.Receipt) -> Text {
 // Makes one attempt. A second could give the operator two sheets, so that's left to the user.
 pub fn Mailer.send(self, sheet: Sheet, operator: smtp.Mailbox) {
   claim if succeeds { mail.send returned :accepted(_) }
+  claim before mail.send(_, sent, _) {
+    sent.to == [operator] and sent.cc.is_empty() and sent.bcc.is_empty() and sent.text == sheet.text
+  }
 
   message = smtp.Mail {
     sender: @sender,

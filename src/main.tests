@@ -197,6 +197,15 @@ test "a relay whose certificate is wrong doesn't get the sheet" with scenarios {
   })
 }
 
+test "a relay that never confirms the mail may have it" with scenarios {
+  in_lab(() => {
+    set_peer("smtp", each(:stall, :drop))
+    result = run_command(command)
+    expect result.exit_code == 4 and result.stdout == example_sheet
+    expect result.stderr.starts_with("deck-sheet: the sheet may not have reached ben@lab.example: ")
+  })
+}
+
 test "whatever fails, the sheet is mailed at most once, and 0 means that it was" with scenarios {
   in_lab(() => {
     since = checkpoint()
