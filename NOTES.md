@@ -23,3 +23,23 @@
 5. A refused schedule gets no sheet, printed or mailed.
 6. The sheet goes to the operator on shift and nobody else, and I'm never told that it was mailed
    when it wasn't.
+
+## Other rules
+
+- A fill is the least that the run needs. It isn't rounded, and has no margin but the overage.
+- The reagent that draws most is placed first, in the free trough with the least dead volume that
+  holds it. Ties go by the order of the files. So changing a schedule can move its reagents.
+- If there are too few troughs, the reagents that draw less are the ones named as not fitting.
+- An aspiration of 0 nL still takes its overage, and its reagent still gets a trough.
+- A schedule with no aspirations gets a sheet that leaves every trough empty.
+- Columns may be in any order and any case. Other columns are ignored, including a `position` in
+  the schedule or a `reagent` in the deck. Blank rows, and spaces around a cell, are ignored too.
+- Reagent names that differ only in case, spacing, invisible characters or how an accent was typed
+  are refused. Positions or trough types that differ only in those ways count as the same one.
+- A name can't be blank or hold a control character.
+- These are refused too: a position or a trough type that's listed twice, a dead volume above the
+  capacity, and a shift that doesn't end after it starts.
+- A shift includes the moment of its start, but not that of its end.
+- The sheet is printed before it's mailed, so it's there even if the mail fails.
+- Each run tries the mail once, and running again sends another copy.
+- The relay gets 30 seconds for each command, and 10 minutes to confirm the whole mail.
