@@ -86,10 +86,6 @@ fn place(demands: [Demand], deck: Deck) -> List<Station> {
   for done, demand in demands {
     invariant follows_deck(stations, deck) and pours_meet(stations, demands[..done])
     invariant stations.count(station => station.pour is not none) <= done
-    invariant every each in unplaced {
-      demands.has(each) and is_crowded(demands, deck, each.volume)
-    }
-
     invariant if unplaced.is_empty() {
       every each in demands[..done] { stations.count(station => station.holds(each.reagent)) == 1 }
     }
@@ -98,9 +94,10 @@ fn place(demands: [Demand], deck: Deck) -> List<Station> {
       fill = demand.volume + stations[at].slot.trough.dead_volume
       stations[at].pour = Pour { reagent: demand.reagent, fill }
     } else {
+      // Every trough that's large enough is taken, each by an earlier demand that's no smaller.
+      // With this one, those demands outnumber the troughs.
       prove deck.slots.count(slot => demand.volume <= slot.trough.usable())
         <= stations.count(station => station.pour is not none)
-      prove demands[..done + 1].count(each => demand.volume <= each.volume) == done + 1
       prove demands.count(each => demand.volume <= each.volume) > done
       unplaced.push(demand)
     }
@@ -148,10 +145,8 @@ pub fn set_up(schedule: [Aspiration], deck: Deck, overage: Nanolitres) -> List<S
   by_reagent = totals(schedule, overage)
   prove every each in schedule { by_reagent.has(each.reagent) }
   demands = largest_first(by_reagent)
-  prove every each in schedule {
-    any demand in demands { demand.reagent == each.reagent }
-  }
 
+  // This turns the count by which `place` refuses into a fact about every layout.
   prove every named in demands {
     every layout: List<Text> {
       if is_crowded(demands, deck, named.volume) {

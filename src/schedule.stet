@@ -58,6 +58,4 @@ pub proof fn drawn_so_far(schedule: [Aspiration], overage: Nanolitres, step: Siz
   claim before >= 0
   claim before + next.channels * (next.volume_per_channel + overage)
     <= drawn(schedule, next.reagent, overage)
-
-  prove schedule == schedule[..step] + [next] + schedule[step + 1..]
 }
