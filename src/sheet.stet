@@ -1,39 +1,110 @@
 // The words that people read: the setup sheet, and why a schedule was refused.
 import unicode
 import ./deck { Deck }
-import ./plan { Demand, Station }
+import ./plan { Demand, Station, set_up }
+import ./schedule { Aspiration, drawn }
 import ./units { Nanolitres, in_millilitres }
 
 pub data Sheet { title: Text, text: Text }
 
-pub fn Sheet.new(schedule_name: Str, stations: [Station], overage: Nanolitres) -> Sheet {
-  var rows: List<List<Text>> = [
-    ["Position", "Reagent", "Trough", "Fill (nL)", "Fill (mL)", "Capacity (mL)"],
-  ]
-  var unused = List<Text>()
-  for station in stations {
-    slot = station.slot
-    if station.pour is some(pour) {
-      rows.push([
-        slot.position,
-        pour.reagent,
-        slot.trough.name,
-        pour.fill.with_commas(),
-        in_millilitres(pour.fill),
-        in_millilitres(slot.trough.capacity),
-      ])
-    } else {
-      unused.push(slot.position)
+const headings: List<Text> = [
+  "Position", "Reagent", "Trough", "Fill (nL)", "Fill (mL)", "Capacity (mL)",
+]
+
+const alignments: List<unicode.Align> = [:left, :left, :left, :right, :right, :right]
+
+// The row gives the station's pour, with every volume exact to the nanolitre.
+spec fn shows(row: [Text], station: Station) -> Bool {
+  station.pour is some(pour)
+    and row.size == 6
+    and row[0] == station.slot.position
+    and row[1] == pour.reagent
+    and row[2] == station.slot.trough.name
+    and row[3] == decimal_with_commas(pour.fill)
+    and row[4] == fixed_point_text(pour.fill, 6)
+    and row[5] == fixed_point_text(station.slot.trough.capacity, 6)
+}
+
+fn pour_rows(stations: [Station]) -> List<List<Text>> {
+  // There's a row for each pour, in the deck's order, and no other.
+  spec poured = stations.filter(station => station.pour is not none)
+  claim result.size == poured.size and every at, row in result { shows(row, poured[at]) }
+  claim every station in stations {
+    if station.pour is not none {
+      any row in result { shows(row, station) }
     }
   }
 
+  stations.filter_map(station => {
+    pour = try station.pour
+    row: List<Text> = [
+      station.slot.position,
+      pour.reagent,
+      station.slot.trough.name,
+      pour.fill.with_commas(),
+      in_millilitres(pour.fill),
+      in_millilitres(station.slot.trough.capacity),
+    ]
+    row
+  })
+}
+
+fn empty_positions(stations: [Station]) -> List<Text> {
+  claim every position: Text {
+    result.has(position)
+      == any station in stations { station.slot.position == position and station.pour is none }
+  }
+
+  stations.filter(station => station.pour is none).map(station => station.slot.position)
+}
+
+pub fn Sheet.new(schedule_name: Str, stations: [Station], overage: Nanolitres) -> Sheet {
+  claim result.text.contains(unicode.format_table([headings] + pour_rows(stations), alignments))
+  claim if any station in stations { station.pour is none } {
+    result.text.contains("\nLeave empty: " + empty_positions(stations).join(", ") + "\n")
+  }
+
   title = "Deck setup sheet for {schedule_name}"
+  unused = empty_positions(stations)
   var text = "{title}\n\n"
-  text += unicode.format_table(rows, [:left, :left, :left, :right, :right, :right])
+  text += unicode.format_table([headings] + pour_rows(stations), alignments)
   if not unused.is_empty() { text += "\nLeave empty: {unused.join(", ")}\n" }
   text += "\nPour at least the fill, and no more than the capacity. Each fill covers the\n"
   text += "aspirations, {overage.with_commas()} nL of overage per channel, and the dead volume.\n"
   Sheet { title, text }
+}
+
+// The harm that a sheet has to prevent: an operator who follows it leaves out a reagent, pours too
+// little of one, or pours more than its trough holds.
+pub proof fn gives_every_reagent(
+  schedule: [Aspiration],
+  deck: Deck,
+  overage: Nanolitres,
+  step: Size,
+) {
+  require step < schedule.size
+
+  spec reagent = schedule[step].reagent
+  claim if set_up(schedule, deck, overage) returns stations {
+    any row in pour_rows(stations) {
+      any slot in deck.slots {
+        needed = drawn(schedule, reagent, overage) + slot.trough.dead_volume
+        row[0] == slot.position
+          and row[1] == reagent
+          and row[3] == decimal_with_commas(needed)
+          and needed <= slot.trough.capacity
+          and not empty_positions(stations).has(slot.position)
+      }
+    }
+  }
+
+  if set_up(schedule, deck, overage) returns stations {
+    prove stations.count(station => station.holds(reagent)) == 1
+    prove any station in stations { station.holds(reagent) }
+    prove every station in stations {
+      if station.pour is not none { not empty_positions(stations).has(station.slot.position) }
+    }
+  }
 }
 
 // Says why a reagent was left without a trough.
