@@ -16,6 +16,48 @@ import ./units { Nanolitres }
 claim before io.write_stdout(_) { plan.set_up returned _ }
 claim before Mailer.send(_, _, _) { plan.set_up returned _ }
 
+spec fn was_read(file: cli.File, text: Str) -> Bool {
+  any io.read_text(path, _) returned contents { path == file.path() and contents == text }
+}
+
+// The plan is made from the files and the overage that the command line gives.
+claim before inputs.parse_schedule(text) {
+  any cli.read<Options>(_, _, _, _, _) returned options { was_read(options.schedule, text) }
+}
+
+claim before inputs.parse_troughs(text) {
+  any cli.read<Options>(_, _, _, _, _) returned options { was_read(options.troughs, text) }
+}
+
+claim before inputs.parse_deck(text, troughs) {
+  (any inputs.parse_troughs(_) returned parsed { identical(parsed, troughs) })
+    and any cli.read<Options>(_, _, _, _, _) returned options { was_read(options.deck, text) }
+}
+
+claim before plan.set_up(aspirations, deck, overage) {
+  inputs.parse_schedule returned aspirations
+    and inputs.parse_deck returned deck
+    and any cli.read<Options>(_, _, _, _, _) returned options { overage == options.overage_nl }
+}
+
+// The sheet is made from that plan.
+claim before Sheet.new(_, stations, overage) {
+  any plan.set_up(_, _, planned_overage) returned planned {
+    stations == planned and overage == planned_overage
+  }
+}
+
+// Nothing but that sheet is printed, and it's printed before it's mailed.
+claim before io.write_stdout(text) {
+  any Sheet.new(_, _, _) returned made { text == made.text }
+}
+
+claim before Mailer.send(_, sent, _) {
+  Sheet.new returned sent and any io.write_stdout(text) returned _ { text == sent.text }
+}
+
+claim never uses Stdout except [io.write_stdout, cli.read, cli.report]
+
 // Mail only goes to the operator whom the roster has on shift.
 claim before Mailer.send(_, _, operator) {
   any roster.current_shift(_, _) returned found { found?.operator == operator }

@@ -132,6 +132,101 @@ test "a refusal names each reagent that won't fit, and says why" with scenarios 
   })
 }
 
+type Reagent = water | beads | dye
+type Volume = Int where 0 <= it <= 1_500
+type Head = Int where 1 <= it <= 8
+data Draw { reagent: Reagent, volume: Volume, channels: Head }
+data Shape { usable: Int where 0 <= it <= 60_000, dead_volume: Volume }
+type Draws = List<Draw> where it.size <= 5
+type Shapes = List<Shape> where it.size <= 4
+
+// The trough at position Pn is of type Tn.
+fn write_run(draws: [Draw], shapes: [Shape]) {
+  var schedule = copy schedule_header, deck = "position,trough\n"
+  var troughs = "trough,capacity_nl,dead_volume_nl\n"
+  for draw in draws {
+    schedule += "{draw.reagent.name},{draw.volume},{draw.channels}\n"
+  }
+
+  for at, shape in shapes {
+    deck += "P{at},T{at}\n"
+    troughs += "T{at},{shape.usable + shape.dead_volume},{shape.dead_volume}\n"
+  }
+
+  write_file("schedule.csv", schedule)
+  write_file("deck.csv", deck)
+  write_file("troughs.csv", troughs)
+}
+
+// Follows the run a channel at a time, and returns what it takes of each reagent.
+fn taken_by(draws: [Draw], overage: Int) -> Map<Text, Int> {
+  var taken = Map<Text, Int>()
+  for draw in draws {
+    for _ in 0..draw.channels {
+      taken.get_or_insert(draw.reagent.name, 0) += draw.volume + overage
+    }
+  }
+
+  taken
+}
+
+// Tries each volume in each trough.
+fn can_fit(volumes: [Int], shapes: [Shape]) -> Bool {
+  volume = volumes.first() else return true
+  for at, shape in shapes {
+    if volume <= shape.usable and can_fit(volumes[1..], shapes[..at] + shapes[at + 1..]) {
+      return true
+    }
+  }
+
+  false
+}
+
+// Reads a cell of the sheet in nanolitres. A cell in millilitres has six decimal places.
+fn nanolitres_in(cell: Str) -> Int? { cell.replace(",", "").replace(".", "").to_int() }
+
+// Reads the sheet as an operator would, and checks what's then at each position.
+fn expect_deck_is_ready(sheet_text: Str, taken: Map<Text, Int>, shapes: [Shape]) {
+  lines = sheet_text.lines()
+  left_empty = lines.filter_map(line => line.strip_prefix("Leave empty: ")).join(", ")
+  var poured = List<Text>()
+  for at, shape in shapes {
+    rows = lines.filter(line => line.starts_with("P{at} "))
+    expect rows.size == if left_empty.contains("P{at}") { 0 } else { 1 }
+    for row in rows {
+      [_, reagent, trough, fill_nl, fill_ml, capacity_ml] =
+        row.words().list() else panic("a row has six cells")
+      needed = taken[reagent] + shape.dead_volume
+      capacity = shape.usable + shape.dead_volume
+      expect trough == "T{at}" and needed <= capacity
+      expect nanolitres_in(fill_nl) == needed and nanolitres_in(fill_ml) == needed
+      expect nanolitres_in(capacity_ml) == capacity
+      poured.push(reagent)
+    }
+  }
+
+  expect poured.sorted() == taken.keys().sorted()
+}
+
+test "any run that can fit gets a sheet that covers it, and any other is refused" (
+  draws: Draws,
+  shapes: Shapes,
+  overage: Volume,
+) with scenarios {
+  in_lab(() => {
+    write_run(draws, shapes)
+    taken = taken_by(draws, overage)
+    result = run_command("{command.replace("2000", "{overage}")} --no-mail")
+    if can_fit(taken.values(), shapes) {
+      expect result.exit_code == 0
+      expect_deck_is_ready(result.stdout, taken, shapes)
+    } else {
+      expect result.exit_code == 1 and result.stdout == ""
+      expect taken.any((reagent, _) => result.stderr.contains("\"{reagent}\" won't fit"))
+    }
+  })
+}
+
 test "a mistake in the input is reported with its place" with scenarios {
   in_lab(() => {
     expect run_command(command.replace("deck.csv", "lost.csv"))
