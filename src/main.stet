@@ -58,7 +58,17 @@ claim before Mailer.send(_, sent, _) {
 
 claim never uses Stdout except [io.write_stdout, cli.read, cli.report]
 
-// Mail only goes to the operator whom the roster has on shift.
+// Mail only goes to the operator whom the roster file has on shift, at the time on the clock.
+claim before roster.parse(text) {
+  any cli.read<Options>(_, _, _, _, _) returned options {
+    options.roster is some(file) and was_read(file, text)
+  }
+}
+
+claim before roster.current_shift(shifts, now) {
+  roster.parse returned shifts and last Clock.now returned now
+}
+
 claim before Mailer.send(_, _, operator) {
   any roster.current_shift(_, _) returned found { found?.operator == operator }
 }

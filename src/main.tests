@@ -35,10 +35,10 @@ const example_sheet = """
 const roster_header = "operator,email,start,end\n"
 const mailed_to_ben = "deck-sheet: mailed the sheet to Ben <ben@lab.example>\n"
 
-// A roster's row, with its hours counted from now.
-fn shift_row(name: Str, from_hour: Int, to_hour: Int) -> Text {
+// A roster's row, with its start and end counted from now.
+fn shift_row(name: Str, start: Duration, end: Duration) -> Text {
   now = Moment.from_ms(checkpoint().at)
-  "{name},{name.lower_ascii()}@lab.example,{now + 1h * from_hour},{now + 1h * to_hour}\n"
+  "{name},{name.lower_ascii()}@lab.example,{now + start},{now + end}\n"
 }
 
 // Runs a scene that has the example's files and a relay. Ben is on shift.
@@ -57,7 +57,7 @@ fn in_lab_with(settings: [Str], scene: fn()) {
       ("troughs.csv", example_troughs),
     ],
     () => {
-      shifts = [shift_row("Ann", -9, -1), shift_row("Ben", -1, 7), shift_row("Cy", 7, 15)]
+      shifts = [shift_row("Ann", -9h, -1h), shift_row("Ben", -1h, 7h), shift_row("Cy", 7h, 15h)]
       write_file("roster.csv", roster_header + shifts.join(""))
       scene()
     },
@@ -99,10 +99,24 @@ test "a refused schedule isn't mailed" with scenarios {
   })
 }
 
+test "a second either side of a handover, the sheet goes to whoever is on shift" with scenarios {
+  (handover, address) = each((1s, "ann@lab.example"), (-1s, "ben@lab.example"))
+  in_lab(() => {
+    shifts = [shift_row("Ann", -8h, handover), shift_row("Ben", handover, 8h)]
+    write_file("roster.csv", roster_header + shifts.join(""))
+    since = checkpoint()
+    expect run_command(command).exit_code == 0
+    expect since.outgoing_calls("MAIL").size == 1
+    expect since.outgoing_calls("MAIL {address}").size == 1
+  })
+}
+
 test "with nobody on shift, the sheet is only printed" with scenarios {
   in_lab(() => {
-    write_file("roster.csv", roster_header + shift_row("Ann", -9, -1))
+    write_file("roster.csv", roster_header + shift_row("Ann", -9h, -1h))
+    since = checkpoint()
     result = run_command(command)
+    expect since.outgoing_calls("MAIL").is_empty()
     expect result.exit_code == 3 and result.stdout == example_sheet
     expect result.stderr.starts_with("deck-sheet: the sheet wasn't mailed: nobody is on shift at ")
   })

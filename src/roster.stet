@@ -40,5 +40,10 @@ pub fn current_shift(shifts: [Shift], now: Moment) -> Shift? {
     }
   }
 
+  // Of shifts that began together, it's the one that's listed first.
+  claim if result is some(chosen) {
+    shifts.first_where(shift => shift.start == chosen.start and now < shift.end) == chosen
+  }
+
   shifts.filter(shift => shift.start <= now < shift.end).min_by(shift => now - shift.start)
 }

@@ -32,6 +32,11 @@ fn problem_in(row: Str) -> Text {
   "none"
 }
 
+test "a shift can't end at the moment when it starts" {
+  expect problem_in("Ann,ann@lab.example,2027-01-07T06:00:00Z,2027-01-07T07:00:00+01:00")
+    == "2: end must be after start"
+}
+
 test "a shift needs one address, and times that are in order and have offsets" {
   email = each("", "ann", "a@lab.example b@lab.example", "\"a@lab.example\r\nBcc: b@x.example\"")
   expect problem_in("Ann,{email},2027-01-07T06:00:00Z,2027-01-07T14:00:00Z")
