@@ -1,4 +1,5 @@
 // Mails a sheet through the relay that the environment names.
+import markup
 import settings
 import smtp
 import server/mail
@@ -57,11 +58,22 @@ fn describe(receipt: mail.Receipt) -> Text {
   "the relay answered {receipt.code} {receipt.message.replace("\n", " ")}"
 }
 
+// What the mail's HTML part has to be. Only a claim calls this, and a claim can't write out an
+// Html.
+fn preformatted(text: Str) -> Html { "<pre>{text}</pre>" }
+
 // Makes one attempt. A second could give the operator two sheets, so that's left to the user.
 pub fn Mailer.send(self, sheet: Sheet, operator: smtp.Mailbox) {
-  claim if succeeds { mail.send returned :accepted(_) }
+  claim succeeds == (mail.send returned :accepted(_))
+  claim (fails Undelivered.unconfirmed(_)) == (mail.send returned :outcome_unknown(_))
+  claim mail.send.calls.size <= 1
   claim before mail.send(_, sent, _) {
     sent.to == [operator] and sent.cc.is_empty() and sent.bcc.is_empty() and sent.text == sheet.text
+  }
+
+  // Most mail readers show the HTML part, so that has to be the same sheet.
+  claim before mail.send(_, sent, _) {
+    sent.html == preformatted(sheet.text) and sent.subject == sheet.title
   }
 
   message = smtp.Mail {

@@ -73,6 +73,8 @@ claim before Mailer.send(_, _, operator) {
   any roster.current_shift(_, _) returned found { found?.operator == operator }
 }
 
+// A run tries the mail at most once.
+claim before Mailer.send(_, _, _) { Mailer.send never called }
 claim never uses network except [Mailer.send]
 
 // Prints the deck setup sheet for a pipetting schedule, and mails it to the operator on shift.
@@ -163,6 +165,13 @@ fn run(options: Options) {
 fn say(message: Str) { Log.line("deck-sheet: {system.unquoted_line(message)}") }
 
 fn main() -> u8 {
+  // A run only ends with 0 if the sheet was printed and, unless it's --no-mail, mailed.
+  claim if result == 0 {
+    after cli.read<Options>(_, _, _, _, _) returned given {
+      io.write_stdout returned _ and (given.no_mail or Mailer.send returned _)
+    }
+  }
+
   options = cli.read<Options>("deck-sheet") catch e { return cli.report(e) }
   run(options) catch stopped {
     for reason in stopped.reasons { say(reason) }

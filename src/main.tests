@@ -1,7 +1,7 @@
 // These tests run the real main on a simulated machine.
 import server/scenarios {
   CommandResult, checkpoint, mail_relay_address, run_command, set_certificate_problem, set_peer,
-  write_file,
+  start_command, write_file,
 }
 
 const example_schedule: [u8] = embed "../example/schedule.csv"
@@ -108,6 +108,18 @@ test "a second either side of a handover, the sheet goes to whoever is on shift"
     expect run_command(command).exit_code == 0
     expect since.outgoing_calls("MAIL").size == 1
     expect since.outgoing_calls("MAIL {address}").size == 1
+  })
+}
+
+test "a sheet that can't be printed isn't mailed" with scenarios {
+  in_lab(() => {
+    since = checkpoint()
+    process = start_command(command)
+    process.close_output()
+    expect process.wait_for_exit(1m) == 3
+    expect process.stderr()
+      .starts_with("deck-sheet: the sheet couldn't be printed, and wasn't mailed: ")
+    expect since.outgoing_calls("MAIL").is_empty()
   })
 }
 
@@ -312,6 +324,14 @@ test "a relay that never confirms the mail may have it" with scenarios {
     result = run_command(command)
     expect result.exit_code == 4 and result.stdout == example_sheet
     expect result.stderr.starts_with("deck-sheet: the sheet may not have reached ben@lab.example: ")
+  })
+}
+
+test "a relay gets ten minutes to confirm the mail" with scenarios {
+  (delay, exit_code) = each((9m + 59s, 0), (10m + 1s, 4))
+  in_lab(() => {
+    set_peer("smtp", :slow(delay))
+    expect run_command(command).exit_code == exit_code
   })
 }
 

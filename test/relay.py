@@ -2,6 +2,7 @@
 """Runs the built program, $PROGRAM, against a small SMTP relay on the loopback address."""
 import email
 import email.policy
+import html
 import os
 import socket
 import subprocess
@@ -74,7 +75,9 @@ assert heard["recipients"] == [b"RCPT TO:<zoe@lab.example>"], heard
 message = email.message_from_bytes(heard["message"], policy=email.policy.default)
 assert message["To"] == "Zoë <zoe@lab.example>", message["To"]
 assert message.get_body(["plain"]).get_content().replace("\r\n", "\n") == result.stdout
-assert "&lt;b&gt;β-ME &amp; 5 µM dye" in message.get_body(["html"]).get_content()
+page = message.get_body(["html"]).get_content().replace("\r\n", "\n").strip()
+assert "&lt;b&gt;β-ME &amp; 5 µM dye" in page
+assert html.unescape(page) == f"<pre>{result.stdout}</pre>", page
 
 UNSENT = "the sheet wasn't mailed to zoe@lab.example: "
 
