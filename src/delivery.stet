@@ -14,6 +14,12 @@ pub type Undelivered = not_sent(Text) | unconfirmed(Text)
 const send_options = mail.Options { command_timeout: 30s, stall_timeout: 30s }
 
 fn relay_from_settings(uses_tls: Bool) -> mail.Relay {
+  // TLS is never dropped unasked, and a login that's set is never ignored.
+  claim if uses_tls { mail.relay_plain never called }
+  claim if succeeds {
+    settings.has("SMTP_LOGIN") returned false or mail.Relay.with_login_from_env returned _
+  }
+
   // server/mail also accepts SMTP=log, and then reports success for a mail that goes nowhere.
   _ = settings.peer("SMTP") else fail settings.invalid("SMTP", "is required")
 

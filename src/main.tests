@@ -286,6 +286,11 @@ test "a mistake in the mail's settings stops the run before anything is printed"
       "SMTP: has to be on this machine for --no-tls",
     ),
     (
+      [sender, "SMTP=relay.example:587", "SMTP_LOGIN=a:b@other.example"],
+      "",
+      "mail: that sign-in is for another host, or has no password",
+    ),
+    (
       [sender, "SMTP=localhost:25", "SMTP_LOGIN=a:b@localhost"],
       " --no-tls",
       "SMTP_LOGIN: can't be used with --no-tls",
@@ -324,6 +329,15 @@ test "a relay that never confirms the mail may have it" with scenarios {
     result = run_command(command)
     expect result.exit_code == 4 and result.stdout == example_sheet
     expect result.stderr.starts_with("deck-sheet: the sheet may not have reached ben@lab.example: ")
+  })
+}
+
+test "a relay that says nothing is given up on after 30 seconds" with scenarios {
+  in_lab_with(["SMTP=127.0.0.1:2525", "MAIL_FROM=robot@lab.example"], () => {
+    scenarios.listen_at("silent relay", 2525)
+    process = start_command("{command} --no-tls")
+    expect process.wait_for_exit(29s) is none
+    expect process.wait_for_exit(2s) == 3
   })
 }
 

@@ -1,10 +1,12 @@
 #!/usr/bin/env python3
 """Runs the built program, $PROGRAM, against a small SMTP relay on the loopback address."""
+import base64
 import email
 import email.policy
 import html
 import os
 import socket
+import ssl
 import subprocess
 import threading
 from pathlib import Path
@@ -19,40 +21,77 @@ FILES = {
 COMMAND = "schedule.csv --deck deck.csv --troughs troughs.csv --roster roster.csv --overage-nl 500"
 
 
-def serve(listener, recipient_reply, final_reply, heard):
-    """Takes one mail. If final_reply is None, it hangs up without confirming it."""
-    connection, _ = listener.accept()
-    connection.settimeout(30)
-    with connection, connection.makefile("rb") as lines:
-        connection.sendall(b"220 ready\r\n")
+def make_certificate():
+    """Writes relay.pem, which the program is told to trust, and returns the relay's side of TLS."""
+    subprocess.run(
+        "openssl req -x509 -newkey ec -pkeyopt ec_paramgen_curve:P-256 -nodes -days 2"
+        " -keyout relay.key -out relay.pem -subj /CN=relay -addext subjectAltName=IP:127.0.0.1"
+        " -addext basicConstraints=critical,CA:FALSE".split(),
+        capture_output=True,
+        check=True,
+    )
+    context = ssl.SSLContext(ssl.PROTOCOL_TLS_SERVER)
+    context.load_cert_chain("relay.pem", "relay.key")
+    return context
+
+
+def converse(connection, replies, heard):
+    """Takes one mail, and returns true if it stopped to start TLS.
+
+    `replies` has the reply to each command that doesn't just get 250, and under ".", the reply to
+    the mail itself. If that's None, it hangs up without confirming the mail.
+    """
+    with connection.makefile("rb") as lines:
         for line in lines:
-            reply = b"250 ok"
-            if line.startswith(b"QUIT"):
-                return
-            if line.startswith(b"RCPT"):
+            command = line.split()[0].decode()
+            reply = replies.get(command, b"250 ok")
+            if command == "QUIT":
+                break
+            if command == "STARTTLS":
+                connection.sendall(b"220 go on\r\n")
+                return True
+            if command == "AUTH":
+                is_encrypted = isinstance(connection, ssl.SSLSocket)
+                heard["logins"].append((base64.b64decode(line.split()[2]), is_encrypted))
+            if command == "RCPT":
                 heard["recipients"].append(line.strip())
-                reply = recipient_reply
-            if line.startswith(b"DATA"):
+            if command == "DATA":
                 connection.sendall(b"354 go on\r\n")
                 for part in lines:
                     if part == b".\r\n":
                         break
                     heard["message"] += part.removeprefix(b".")
-                reply = final_reply
+                reply = replies.get(".", b"250 queued")
             if reply is None:
-                return
+                break
             connection.sendall(reply + b"\r\n")
+    return False
 
 
-def run(flags=("--no-tls",), recipient_reply=b"250 ok", final_reply=b"250 queued"):
-    heard = {"recipients": [], "message": b""}
+def serve(listener, replies, heard):
+    connection, _ = listener.accept()
+    connection.settimeout(30)
+    with connection:
+        connection.sendall(b"220 ready\r\n")
+        if converse(connection, replies, heard):
+            with TLS.wrap_socket(connection, server_side=True) as encrypted:
+                converse(encrypted, replies, heard)
+
+
+def run(replies={}, flags=("--no-tls",), settings={}):
+    heard = {"logins": [], "recipients": [], "message": b""}
     with socket.create_server(("127.0.0.1", 0)) as listener:
         listener.settimeout(30)
-        relay = threading.Thread(target=serve, args=(listener, recipient_reply, final_reply, heard))
+        relay = threading.Thread(target=serve, args=(listener, replies, heard))
         relay.start()
         result = subprocess.run(
             [os.environ["PROGRAM"], *COMMAND.split(), *flags],
-            env={"SMTP": f"127.0.0.1:{listener.getsockname()[1]}", "MAIL_FROM": "bot@lab.example"},
+            env={
+                "SMTP": f"127.0.0.1:{listener.getsockname()[1]}",
+                "MAIL_FROM": "bot@lab.example",
+                "SSL_CERT_FILE": os.path.abspath("relay.pem"),
+                **settings,
+            },
             capture_output=True,
             encoding="utf-8",
             timeout=30,
@@ -65,6 +104,7 @@ def expect_stop(result, code, message):
     assert (result.returncode, result.stderr) == (code, f"deck-sheet: {message}\n"), result
 
 
+TLS = make_certificate()
 for name, text in FILES.items():
     Path(name).write_text(text, encoding="utf-8")
 
@@ -81,14 +121,14 @@ assert html.unescape(page) == f"<pre>{result.stdout}</pre>", page
 
 UNSENT = "the sheet wasn't mailed to zoe@lab.example: "
 
-result, heard = run(recipient_reply=b"550 no such user")
+result, heard = run({"RCPT": b"550 no such user"})
 expect_stop(result, 3, UNSENT + "the relay answered 550 no such user")
 assert heard["message"] == b""
 
-result, heard = run(final_reply=b"451 try later")
+result, heard = run({".": b"451 try later"})
 expect_stop(result, 3, UNSENT + "the relay answered 451 try later")
 
-result, heard = run(final_reply=None)
+result, heard = run({".": None})
 expect_stop(
     result,
     4,
@@ -96,12 +136,35 @@ expect_stop(
     "the exchange with the relay broke off (stage: end_of_data)",
 )
 
+NOTHING = {"logins": [], "recipients": [], "message": b""}
+NO_OFFER = UNSENT + "the relay doesn't offer TLS, or the password login that SMTP_LOGIN needs"
+
 # This relay offers no STARTTLS, so it only gets mail with --no-tls.
 result, heard = run(flags=())
-expect_stop(
-    result, 3, UNSENT + "the relay doesn't offer TLS, or the password login that SMTP_LOGIN needs"
-)
-assert heard == {"recipients": [], "message": b""}
+expect_stop(result, 3, NO_OFFER)
+assert heard == NOTHING
+
+LOGIN = {"SMTP_LOGIN": "robot:s3cret@127.0.0.1"}
+ENCRYPTED_LOGIN = (b"\0robot\0s3cret", True)
+HOSTED = {"EHLO": b"250-relay\r\n250-STARTTLS\r\n250 AUTH PLAIN", "AUTH": b"235 welcome"}
+
+# The login is sent if it's set, and only once the connection is encrypted.
+for settings, logins in [(LOGIN, [ENCRYPTED_LOGIN]), ({}, [])]:
+    result, heard = run(HOSTED, flags=(), settings=settings)
+    expect_stop(result, 0, "mailed the sheet to Zoë <zoe@lab.example>")
+    assert heard["logins"] == logins, heard
+    assert heard["recipients"] == [b"RCPT TO:<zoe@lab.example>"], heard
+
+# A relay may repeat the password as it refuses it, so that reply's text isn't shown.
+result, heard = run({**HOSTED, "AUTH": b"535 s3cret is wrong"}, flags=(), settings=LOGIN)
+expect_stop(result, 3, UNSENT + "the relay answered 535 to the login")
+assert heard == {**NOTHING, "logins": [ENCRYPTED_LOGIN]}, heard
+
+# With a login set, a relay gets nothing unless it offers both TLS and a way to log in.
+for offer in [b"STARTTLS", b"AUTH PLAIN"]:
+    result, heard = run({"EHLO": b"250-relay\r\n250 " + offer}, flags=(), settings=LOGIN)
+    expect_stop(result, 3, NO_OFFER)
+    assert heard == NOTHING, heard
 
 Path("roster.csv").write_text(FILES["roster.csv"].replace("zoe@", "zoë@"), encoding="utf-8")
 result, heard = run()
