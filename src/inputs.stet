@@ -17,8 +17,18 @@ data SlotRow is csv.Csv { position: Name, trough: Name }
 // Two spellings of a name are refused. As two reagents they might put one liquid at two positions,
 // and as one they might mix up "1 mM" with "1 MM".
 pub fn parse_schedule(text: Str) -> List<Aspiration> {
+  claim if succeeds {
+    every a in result {
+      every b in result {
+        if spelling_key(a.reagent) == spelling_key(b.reagent) { a.reagent == b.reagent }
+      }
+    }
+  }
+
   var schedule = List<Aspiration>(), spellings = Map<Text, Text>()
   each_row<AspirationRow>(text, (line, row) => {
+    invariant every each in schedule { spellings.get(spelling_key(each.reagent)) == each.reagent }
+
     first = spellings.get_or_insert(spelling_key(row.reagent), row.reagent)
     if first != row.reagent {
       fail BadRow {
@@ -62,8 +72,16 @@ pub fn parse_troughs(text: Str) -> Map<Text, Trough> {
 
 // `troughs` is what `parse_troughs` returned.
 pub fn parse_deck(text: Str, troughs: Map<Text, Trough>) -> Deck {
+  // Nor is one position there twice, under two spellings.
+  claim if succeeds {
+    result.slots.all_distinct(slot => spelling_key(slot.position))
+  }
+
   var deck = Deck.new(), positions = Set<Text>()
   each_row<SlotRow>(text, (line, row) => {
+    invariant every slot in deck.slots { positions.has(spelling_key(slot.position)) }
+    invariant deck.slots.all_distinct(slot => spelling_key(slot.position))
+
     trough = troughs.get(spelling_key(row.trough))
       else fail BadRow { line, problem: "\"{row.trough}\" isn't one of the trough types" }
     is_new = positions.add(spelling_key(row.position))

@@ -49,6 +49,34 @@ test "one reagent can't be spelled in two ways" {
     == "5: \"{other}\" looks like \"Wash 1\": spell them the same, or rename one"
 }
 
+test "spellings are compared beyond ASCII, in reagents, trough types and positions" {
+  (first, other) = each(
+    ("Ac\u{e9}tone", "Ace\u{301}tone"),
+    ("Ace\u{301}tone", "AC\u{c9}TONE"),
+    ("Ac\u{e9}tone", "Ace\u{200b}\u{301}tone"),
+    ("\u{3b2}-ME", "\u{392}-ME"),  // small and capital beta
+    ("5 \u{b5}M", "5 \u{3bc}M"),   // the micro sign and mu
+  )
+  expect schedule_problem("{first},1,1\n{other},1,1")
+    == "3: \"{other}\" looks like \"{first}\": spell them the same, or rename one"
+  expect troughs_problem("{first},9,1\n{other},9,1") == "3: trough \"{other}\" is listed twice"
+  expect deck_problem("{first},Deep\n{other},Deep") == "3: position \"{other}\" is listed twice"
+
+  troughs = parse_troughs("{troughs_header}{first},9,1")
+  expect parse_deck("position,trough\nA1,{other}", troughs).slots[0].trough.name == first
+}
+
+test "names that a person can tell apart are different reagents" {
+  (first, other) = each(
+    ("Ac\u{e9}tone", "Acetone"),
+    ("\u{3b1}-amylase", "\u{3b2}-amylase"),
+    ("NaCl 1.5 M", "NaCl 15 M"),
+    ("Mix +", "Mix -"),
+  )
+  schedule = parse_schedule("{schedule_header}{first},1,1\n{other},1,1")
+  expect schedule.map(aspiration => aspiration.reagent) == [first, other]
+}
+
 test "a file with no header, a missing column or a broken row is refused" {
   expect parse_schedule("") fails BadRow { line: 1, problem: "there's no column called reagent" }
   expect parse_schedule("reagent,volume_per_channel_nl\n") fails BadRow {
@@ -68,6 +96,7 @@ test "a deck takes its capacities and dead volumes from the trough types" {
 test "mistakes in the trough types and the deck are refused" {
   expect troughs_problem("Deep,9,1\ndeep,8,1") == "3: trough \"deep\" is listed twice"
   expect troughs_problem("Deep,9,10") == "2: dead_volume_nl is more than capacity_nl"
+  expect troughs_problem("Deep,9,9") == "none"
   expect troughs_problem("Deep,9,-1") == "2: dead_volume_nl must be 0 or more"
   expect deck_problem("A1,Wide") == "2: \"Wide\" isn't one of the trough types"
   expect deck_problem("A1,Deep\nA1,Deep") == "3: position \"A1\" is listed twice"
