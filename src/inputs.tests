@@ -31,6 +31,34 @@ test "a schedule is read as a spreadsheet saves it" {
   ]
 }
 
+test "a blank row is ignored, wherever it is and however many cells it has" {
+  blank = "{each("", " \t", ",", ",,", " , , , ")}{each("\n", "\r\n")}"
+  expect parse_schedule("\u{feff}{blank}{schedule_header}{blank}a,5,8\n{blank}")
+    == [Aspiration { reagent: "a", volume_per_channel: 5, channels: 8 }]
+
+  // It still counts as a line.
+  expect schedule_problem("{blank}a,1,0") == "3: channels must be 1 or more"
+  expect parse_schedule("{blank}reagent,channels\n") fails BadRow {
+    line: 2,
+    problem: "there's no column called volume_per_channel_nl",
+  }
+}
+
+test "a row of empty cells in quotes is blank too" {
+  expect parse_schedule("{schedule_header}\"\",\" \",\"\"\n").is_empty()
+}
+
+test "a row with anything in it is never taken for a blank one" {
+  row = each(",5,8", "a,,", ",,8", "a", " ,a")
+  expect schedule_problem(row).starts_with("2: ")
+}
+
+test "two columns can't have the same name" {
+  expect parse_schedule(
+    "reagent,volume_per_channel_nl,channels,Channels\na,5,1,96\n"
+  ) fails BadRow { line: 1, problem: "two columns have the same name" }
+}
+
 test "a volume is a whole number of nanolitres, on at least one channel" {
   expect schedule_problem("a,1,1\na,-1,1") == "3: volume_per_channel_nl must be 0 or more"
   expect schedule_problem("a,1,0") == "2: channels must be 1 or more"

@@ -23,19 +23,34 @@ pub fn spelling_key(name: Str) -> Text {
   unicode.name_key(visible)
 }
 
+const filler = ascii_set(", \t\r")
+
+// Empties each line that has only commas and spaces. The CSV reader would take one for the header,
+// or refuse it for its number of cells, but it skips an empty line and still counts it.
+fn with_blank_rows_emptied(text: Str) -> Text {
+  var kept = ""
+  for line in text.trim_prefix("\u{feff}").split('\n') {
+    if line.skip(0, filler) < line.size { kept.add(line) }
+    kept.push('\n')
+  }
+
+  kept
+}
+
 // Passes each row to `handle`, with its line. Columns are found by name, and others are ignored.
 pub fn each_row<T: csv.Csv + Owned>(text: Str, handle: fn(Int, take T) fails BadRow) fails BadRow {
   {
-    var reader = csv.named_reader(text, ',')
+    tidied = with_blank_rows_emptied(text)
+    var reader = csv.named_reader(tidied, ',')
     reader.rename_columns(name => name.trim().lower_ascii())
     for column in csv.column_names<T>() {
       if not reader.names.has(column) {
-        fail BadRow { line: 1, problem: "there's no column called {column}" }
+        fail BadRow { line: reader.line, problem: "there's no column called {column}" }
       }
     }
 
     while reader.next() {
-      // A spreadsheet writes a blank row as a line of commas.
+      // A blank row is still here if its cells are in quotes.
       if reader.row.all(cell => cell.is_blank()) { continue }
       handle(reader.line, reader.decode<T>(csv.RecordOptions { trim_cells: true }))
     }
