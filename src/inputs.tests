@@ -59,6 +59,24 @@ test "two columns can't have the same name" {
   ) fails BadRow { line: 1, problem: "two columns have the same name" }
 }
 
+test "every aspiration is read as it was written, whatever its size" (
+  draws: List<(Nanolitres, Channels)>,
+) {
+  rows = draws.map(((volume, channels)) => "a,{volume},{channels}\n")
+  expect parse_schedule(schedule_header + rows.join(""))
+    == draws.map(((volume_per_channel, channels)) => Aspiration {
+      reagent: "a",
+      volume_per_channel,
+      channels,
+    })
+}
+
+test "a trough is read as it was written, whatever its size" (a: Nanolitres, b: Nanolitres) {
+  trough = Trough { name: "Deep", capacity: max(a, b), dead_volume: min(a, b) }
+  troughs = parse_troughs("{troughs_header}Deep,{trough.capacity},{trough.dead_volume}")
+  expect parse_deck("position,trough\nA1,Deep", troughs).slots == [Slot { position: "A1", trough }]
+}
+
 test "a volume is a whole number of nanolitres, on at least one channel" {
   expect schedule_problem("a,1,1\na,-1,1") == "3: volume_per_channel_nl must be 0 or more"
   expect schedule_problem("a,1,0") == "2: channels must be 1 or more"

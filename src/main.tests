@@ -253,6 +253,15 @@ test "any run that can fit gets a sheet that covers it, and any other is refused
   })
 }
 
+test "the schedule's file name can't add a line to the sheet" with scenarios {
+  in_lab(() => {
+    name = "run\nLeave empty: A1"
+    write_file(name, example_schedule)
+    expect run_command(command.replace("schedule.csv", "'{name}'")).stdout
+      == example_sheet.replace("schedule.csv", "run\u{fffd}Leave empty: A1")
+  })
+}
+
 test "a mistake in the input is reported with its place" with scenarios {
   in_lab(() => {
     expect run_command(command.replace("deck.csv", "lost.csv"))

@@ -45,3 +45,16 @@ test "with nothing to pour, every trough is left empty" {
     Leave empty: A1, A2
     """
 }
+
+test "the overage is given exactly" {
+  expect Sheet.new("run.csv", [], 1_234).text.contains(" 1,234 nL of overage per channel")
+}
+
+test "a reagent that would just fit a trough isn't said to be too large for it" {
+  var deck = Deck.new()
+  expect deck.add(station("A1", none).slot)
+  expect why_unplaced(Demand { reagent: "a", volume: 99_999_000 }, deck)
+    .ends_with("every trough that's large enough is needed for another reagent")
+  expect why_unplaced(Demand { reagent: "a", volume: 99_999_001 }, deck)
+    .ends_with("no trough holds more than 99,999,000 nL above its dead volume")
+}
