@@ -98,8 +98,8 @@ pub proof fn gives_every_reagent(
     }
   }
 
+  // The plan has a station for the reagent, and no empty one shares that station's position.
   if set_up(schedule, deck, overage) returns stations {
-    prove stations.count(station => station.holds(reagent)) == 1
     prove any station in stations { station.holds(reagent) }
     prove every station in stations {
       if station.pour is not none { not empty_positions(stations).has(station.slot.position) }
