@@ -9,8 +9,9 @@
   and the command requires it, since a default could leave a trough short.
 - **Does the deck layout say where a reagent goes?** No. It says which trough stands at each
   position, and the command chooses. The robot's method has to take its positions from the sheet.
-- **Who is on shift?** Whoever a roster file lists for the moment when the command is run. Where
-  shifts overlap, it's the operator who started last, and among those, the one listed first.
+- **Who is on shift?** Whoever a roster file lists for the moment when the sheet has been printed
+  and is about to be mailed. Where shifts overlap, it's the operator who started last, and among
+  those, the one listed first.
 
 ## Rules that must always hold
 
@@ -34,6 +35,8 @@
 - A schedule with no aspirations gets a sheet that leaves every trough empty.
 - Columns may be in any order and any case. Other columns are ignored, including a `position` in
   the schedule or a `reagent` in the deck. Blank rows, and spaces around a cell, are ignored too.
+- A file is refused if two of its columns have the same name, even ones that aren't used, or if a
+  row that isn't blank has more or fewer cells than the header.
 - Reagent names that differ only in case, spacing, invisible characters or how an accent was typed
   are refused. Positions or trough types that differ only in those ways count as the same one.
 - A name can't be blank or hold a control character.
@@ -41,5 +44,6 @@
   capacity, and a shift that doesn't end after it starts.
 - A shift includes the moment of its start, but not that of its end.
 - The sheet is printed before it's mailed, so it's there even if the mail fails.
+- If SMTP_LOGIN is set, a relay gets the mail only after that login, and the login only over TLS.
 - Each run tries the mail once, and running again sends another copy.
 - The relay gets 30 seconds for each command, and 10 minutes to confirm the whole mail.

@@ -55,22 +55,54 @@ The files are UTF-8 CSV with a header row, and volumes are whole nanolitres.
 
 ## What's proved
 
-For every schedule, deck and overage, once they've been read:
+The proofs start from what the CSV readers return, and end at what's handed to standard output and
+to the mail library. They don't show that a run can't crash.
+
+The plan, for every schedule, deck and overage:
 
 - Each fill is exactly the sum above, so no aspiration reaches into the dead volume.
 - No fill is more than its trough's capacity.
 - Every reagent in the schedule is at exactly one position, and no position holds two.
 - A schedule is refused for lack of room only if no layout could hold it. Each reagent that's named
   can't be fitted along with all those that draw as much or more.
-- No sheet is printed or mailed unless planning succeeded.
-- The mail has one recipient: the operator of the shift that was looked up in the roster. That
-  lookup finds a shift whenever one covers the time it's given, and takes the one that began last.
-- Sending only counts as a success if the relay accepted the mail.
+- No reagent or position is read under two spellings. Which spellings count as one name is only
+  tested.
+
+The sheet:
+
+- Its table has a row for each pour and no other, with the position, the reagent, the trough, and
+  the fill and capacity to the nanolitre. A library lines the cells up, and that's only tested.
+- If the plan leaves positions unused, the sheet has a "Leave empty" line with just those. So every
+  reagent has a row, at a position that isn't on that line.
+
+The command:
+
+- The plan is made from the files and the overage that the command line gives, and the sheet from
+  that plan. No other sheet is printed or mailed, and none unless planning succeeded.
+- The sheet is printed before it's mailed. The mail's plain part is that same text, and its HTML
+  part is that text in a `<pre>` element.
+- The mail has one recipient: the operator whom the roster file has on shift at the clock's time.
+  That lookup finds a shift whenever one covers that time. It takes the one that began last, and of
+  those, the first that's listed.
+- A run tries the mail at most once.
+- Apart from `--help`, exit code 0 means that the sheet was printed and, unless it's `--no-mail`,
+  that the relay accepted the mail.
+
+## What's checked at run time
+
+Each file's rows are checked as they're read: names, volumes, channels, addresses and times. A row
+that fails stops the run with exit code 2.
 
 ## What's only tested
 
-- Reading the CSV files, and passing their contents and the current time to the proved parts.
-- Writing the plan out as the sheet's text, the messages, and the exit codes.
+- Turning the CSV files' text into aspirations, troughs, positions and shifts.
+- The sheet's title, headings and closing advice, and that it says nothing more. Sheets for generated
+  runs are read back, and checked against a model that follows the run a channel at a time.
+- The messages, including the one that names a reagent that won't fit, and exit codes 1 to 4.
 - That the chosen troughs waste the least dead volume, against a search of every layout.
-- Mailing, against a simulated relay and a real one on the loopback address, including refusals and
-  lost replies. STARTTLS with a login was only tried by hand, and port 465 wasn't tried.
+- Mailing, against a simulated relay and a real one on the loopback address. That covers refusals,
+  lost replies, time limits, STARTTLS, the login, and how the HTML is escaped. Port 465 was only
+  tried by hand, as far as the login.
+
+`stet prove --thorough` checks the proofs, and `stet test --thorough --scripts` runs the tests. The
+real relay needs `python3` and `openssl`.
