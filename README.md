@@ -96,8 +96,8 @@ that fails stops the run with exit code 2.
 ## What's only tested
 
 - Turning the CSV files' text into aspirations, troughs, positions and shifts.
-- The sheet's title, headings and closing advice, and that it says nothing more. Sheets for generated
-  runs are read back, and checked against a model that follows the run a channel at a time.
+- The sheet's title, headings and closing advice, and that it says nothing more. Generated runs'
+  sheets are read back, and checked against a model that follows the run a channel at a time.
 - The messages, including the one that names a reagent that won't fit, and exit codes 1 to 4.
 - That the chosen troughs waste the least dead volume, against a search of every layout.
 - Mailing, against a simulated relay and a real one on the loopback address. That covers refusals,
