@@ -272,6 +272,24 @@ test "a mistake in the input is reported with its place" with scenarios {
   })
 }
 
+test "ditto marks in a column of notes can't take a reagent off the sheet" with scenarios {
+  in_lab(() => {
+    write_file(
+      "schedule.csv",
+      """
+        reagent,volume_per_channel_nl,channels,note
+        Ethanol,200000,96,keep cold
+        Enzyme,5000,96,"
+        Beads,45000,96,"
+        """,
+    )
+    expect run_command(command) == stopped(2, [
+      "schedule.csv, line 3: a quote mark joins this row to a later one: remove it, "
+        + "or the line breaks in its cell",
+    ])
+  })
+}
+
 test "the overage has to be given, and can't be negative" with scenarios {
   in_lab(() => {
     result = run_command(command.replace("--overage-nl 2000", each("", "--overage-nl=-1")))
