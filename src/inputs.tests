@@ -71,6 +71,44 @@ test "every aspiration is read as it was written, whatever its size" (
     })
 }
 
+// What someone might type in a column that's ignored.
+table Note      | typed: Str                     | is_well_quoted: Bool {
+  empty         | ""                             | true
+  plain         | "cold"                         | true
+  quoted        | `"cold, dark, ""dry"", still"` | true
+  several_lines | "\"cold, dark\n\ndry, still\"" | true
+  ditto         | `"`                            | false
+  spaced_ditto  | ` " `                          | false
+  unclosed      | `"cold`                        | false
+  unclosed_list | `"cold, dark`                  | false
+  inches        | `tip 2"`                       | false
+}
+
+type Notes = List<Note> where it.size <= 4
+
+fn line_with_note(row: Str, note: Str, column: Int) -> Text {
+  var cells = row.split(',').list()
+  cells.insert(column, note)
+  "{cells.join(",")}\n"
+}
+
+test "whatever the notes say, a schedule is read whole or refused" (notes: Notes) {
+  note_column = each(0..=3)
+  var text = line_with_note("reagent,volume_per_channel_nl,channels", "note", note_column)
+  var written = List<Aspiration>()
+  for at, note in notes {
+    text += line_with_note("r{at},{at},8", note.typed, note_column)
+    written.push(Aspiration { reagent: "r{at}", volume_per_channel: at, channels: 8 })
+  }
+
+  schedule = parse_schedule(text) catch _ {
+    expect notes.any(note => not note.is_well_quoted)
+    return
+  }
+
+  expect schedule == written
+}
+
 test "a trough is read as it was written, whatever its size" (a: Nanolitres, b: Nanolitres) {
   trough = Trough { name: "Deep", capacity: max(a, b), dead_volume: min(a, b) }
   troughs = parse_troughs("{troughs_header}Deep,{trough.capacity},{trough.dead_volume}")
