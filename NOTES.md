@@ -37,6 +37,8 @@
   the schedule or a `reagent` in the deck. Blank rows, and spaces around a cell, are ignored too.
 - A file is refused if two of its columns have the same name, even ones that aren't used, or if a
   row that isn't blank has more or fewer cells than the header.
+- A cell in quotes may have line breaks. But its row is refused if two of its lines have enough
+  commas to be rows themselves, since that's how a stray quote or a ditto mark hides a row.
 - Reagent names that differ only in case, spacing, invisible characters or how an accent was typed
   are refused. Positions or trough types that differ only in those ways count as the same one.
 - A name can't be blank or hold a control character.

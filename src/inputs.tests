@@ -109,6 +109,17 @@ test "whatever the notes say, a schedule is read whole or refused" (notes: Notes
   expect schedule == written
 }
 
+test "a stray quote mark can't hide a row in the header, or in the deck" {
+  expect parse_schedule(
+    "reagent,volume_per_channel_nl,channels,\"note\na,5,8,tip 2\"\n"
+  ) fails BadRow { line: 1, .. }
+  troughs = parse_troughs("{troughs_header}Deep,900,50\n")
+  expect parse_deck("position,trough,note\nA1,Deep,\"\nA2,Deep,\"\n", troughs) fails BadRow {
+    line: 2,
+    ..,
+  }
+}
+
 test "a trough is read as it was written, whatever its size" (a: Nanolitres, b: Nanolitres) {
   trough = Trough { name: "Deep", capacity: max(a, b), dead_volume: min(a, b) }
   troughs = parse_troughs("{troughs_header}Deep,{trough.capacity},{trough.dead_volume}")

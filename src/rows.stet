@@ -37,11 +37,26 @@ fn with_blank_rows_emptied(text: Str) -> Text {
   kept
 }
 
+// To a CSV reader, a stray quote mark, such as a ditto mark, starts a cell that runs on to the next
+// one, and the rows in between are lost in it. A real note may have line breaks too, so a row is
+// only refused if two of its lines have enough commas to be rows themselves.
+fn refuse_joined_rows(cells: [Text], line: Int) {
+  if not cells.any(cell => cell.has('\n')) { return }
+  if cells.join(",").lines().count(each => each.count(",") >= cells.size - 1) > 1 {
+    fail BadRow {
+      line,
+      problem: "a quote mark joins this row to a later one: remove it, "
+        + "or the line breaks in its cell",
+    }
+  }
+}
+
 // Passes each row to `handle`, with its line. Columns are found by name, and others are ignored.
 pub fn each_row<T: csv.Csv + Owned>(text: Str, handle: fn(Int, take T) fails BadRow) fails BadRow {
   {
     tidied = with_blank_rows_emptied(text)
     var reader = csv.named_reader(tidied, ',')
+    refuse_joined_rows(reader.names, reader.line)
     reader.rename_columns(name => name.trim().lower_ascii())
     for column in csv.column_names<T>() {
       if not reader.names.has(column) {
@@ -52,6 +67,7 @@ pub fn each_row<T: csv.Csv + Owned>(text: Str, handle: fn(Int, take T) fails Bad
     while reader.next() {
       // A blank row is still here if its cells are in quotes.
       if reader.row.all(cell => cell.is_blank()) { continue }
+      refuse_joined_rows(reader.row, reader.line)
       handle(reader.line, reader.decode<T>(csv.RecordOptions { trim_cells: true }))
     }
   } catch e {
