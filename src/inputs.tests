@@ -31,6 +31,14 @@ test "a schedule is read as a spreadsheet saves it" {
   ]
 }
 
+test "spaces around a cell are ignored, even if it's in quotes" {
+  (before, after) = each((" ", ""), ("", " "), ("\t ", " \t"))
+  text = "channels,{before}\"reagent\"{after},volume_per_channel_nl\n"
+    + "8,{before}\"Tris, pH 8\"{after},{before}\"50000\"{after}\r\n"
+  expect parse_schedule(text)
+    == [Aspiration { reagent: "Tris, pH 8", volume_per_channel: 50_000, channels: 8 }]
+}
+
 test "a blank row is ignored, wherever it is and however many cells it has" {
   blank = "{each("", " \t", ",", ",,", " , , , ")}{each("\n", "\r\n")}"
   expect parse_schedule("\u{feff}{blank}{schedule_header}{blank}a,5,8\n{blank}")
