@@ -54,7 +54,8 @@ fn refuse_joined_rows(cells: [Text], line: Int) {
 // Passes each row to `handle`, with its line. Columns are found by name, and others are ignored.
 pub fn each_row<T: csv.Csv + Owned>(text: Str, handle: fn(Int, take T) fails BadRow) fails BadRow {
   {
-    tidied = with_blank_rows_emptied(text)
+    leniency = csv.Leniency { trim_around_quotes: true }
+    tidied = csv.repair(with_blank_rows_emptied(text), ',', leniency)
     var reader = csv.named_reader(tidied, ',')
     refuse_joined_rows(reader.names, reader.line)
     reader.rename_columns(name => name.trim().lower_ascii())
