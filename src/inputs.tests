@@ -56,6 +56,12 @@ test "a row of empty cells in quotes is blank too" {
   expect parse_schedule("{schedule_header}\"\",\" \",\"\"\n").is_empty()
 }
 
+test "a row of empty cells in quotes isn't taken for the header, or refused for its length" {
+  aspirations = [Aspiration { reagent: "a", volume_per_channel: 5, channels: 8 }]
+  expect parse_schedule("\"\",\"\",\"\"\r\n{schedule_header}a,5,8\n") == aspirations
+  expect parse_schedule("{schedule_header}\"\"\na,5,8\n") == aspirations
+}
+
 test "a row with anything in it is never taken for a blank one" {
   row = each(",5,8", "a,,", ",,8", "a", " ,a")
   expect schedule_problem(row).starts_with("2: ")
