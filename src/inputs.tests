@@ -62,6 +62,29 @@ test "a row of empty cells in quotes isn't taken for the header, or refused for 
   expect parse_schedule("{schedule_header}\"\"\na,5,8\n") == aspirations
 }
 
+table Spacing | typed: Str {
+  nothing     | ""
+  space       | " "
+  tab         | "\t"
+  no_break    | "\u{a0}"
+}
+
+data BlankCell { spacing: Spacing, is_quoted: Bool, is_padded: Bool }
+
+fn BlankCell.typed(self) -> Text {
+  cell: Text = if @is_quoted { "\"{@spacing.typed}\"" } else { @spacing.typed }
+  if @is_padded { " {cell} " } else { cell }
+}
+
+test "a blank row changes nothing but the lines' numbers, however it's written" (
+  cells: List<BlankCell>,
+) {
+  blank = cells.map(cell => cell.typed()).join(",") + each("\n", "\r\n")
+  text = "{blank}{schedule_header}{blank}a,5,8\n{blank}"
+  expect parse_schedule(text) == [Aspiration { reagent: "a", volume_per_channel: 5, channels: 8 }]
+  expect parse_schedule("{text}a,5,0") fails BadRow { line: 6, .. }
+}
+
 test "a row with anything in it is never taken for a blank one" {
   row = each(",5,8", "a,,", ",,8", "a", " ,a")
   expect schedule_problem(row).starts_with("2: ")
