@@ -54,6 +54,7 @@ test "a blank row is ignored, wherever it is and however many cells it has" {
 
 test "a row of empty cells in quotes is blank too" {
   expect parse_schedule("{schedule_header}\"\",\" \",\"\"\n").is_empty()
+  expect parse_schedule("{schedule_header},\"\n\",\n").is_empty()
 }
 
 test "a row of empty cells in quotes isn't taken for the header, or refused for its length" {
@@ -86,7 +87,7 @@ test "a blank row changes nothing but the lines' numbers, however it's written" 
 }
 
 test "a row with anything in it is never taken for a blank one" {
-  row = each(",5,8", "a,,", ",,8", "a", " ,a")
+  row = each(",5,8", "a,,", ",,8", "a", " ,a", `","`, `",,`, `"a",,`, `""""`)
   expect schedule_problem(row).starts_with("2: ")
 }
 

@@ -23,14 +23,17 @@ pub fn spelling_key(name: Str) -> Text {
   unicode.name_key(visible)
 }
 
-const filler = ascii_set(", \t\r")
+// `typed` is a cell as the file has it, with any quotes.
+fn is_blank_cell(typed: Str) -> Bool {
+  (typed.trim().strip_prefix("\"")?.strip_suffix("\"") else typed).is_blank()
+}
 
-// Empties each line that has only commas and spaces. The CSV reader would take one for the header,
-// or refuse it for its number of cells, but it skips an empty line and still counts it.
+// Empties each line that has only blank cells. The CSV reader would take one for the header, or
+// refuse it for its number of cells, but it skips an empty line and still counts it.
 fn with_blank_rows_emptied(text: Str) -> Text {
   var kept = ""
   for line in text.trim_prefix("\u{feff}").split('\n') {
-    if line.skip(0, filler) < line.size { kept.add(line) }
+    if not line.split(',').all(is_blank_cell) { kept.add(line) }
     kept.push('\n')
   }
 
@@ -66,7 +69,7 @@ pub fn each_row<T: csv.Csv + Owned>(text: Str, handle: fn(Int, take T) fails Bad
     }
 
     while reader.next() {
-      // A blank row is still here if its cells are in quotes.
+      // A blank row is still here if one of its cells has a line break.
       if reader.row.all(cell => cell.is_blank()) { continue }
       refuse_joined_rows(reader.row, reader.line)
       handle(reader.line, reader.decode<T>(csv.RecordOptions { trim_cells: true }))
