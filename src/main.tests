@@ -134,6 +134,16 @@ test "with nobody on shift, the sheet is only printed" with scenarios {
   })
 }
 
+test "the sheet isn't mailed to an address that only looks like the operator's" with scenarios {
+  in_lab(() => {
+    write_file("roster.csv", roster_header + shift_row("Ben", -1h, 7h).replace("@", "\u{200b}@"))
+    since = checkpoint()
+    expect run_command(command)
+      == stopped(2, ["roster.csv, line 2: email has an invisible character: type it again"])
+    expect since.outgoing_calls("MAIL").is_empty()
+  })
+}
+
 test "a refusal names each reagent that won't fit, and says why" with scenarios {
   in_lab(() => {
     write_file(
