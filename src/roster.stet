@@ -2,6 +2,7 @@
 import csv
 import smtp
 import time
+import unicode
 import ./rows { BadRow, Name, each_row }
 
 // A shift includes the moment of its start, but not that of its end.
@@ -17,6 +18,13 @@ fn parse_time(text: Str, column: Str, line: Int) -> Moment {
 }
 
 pub fn parse(text: Str) -> List<Shift> {
+  // An address has no character that's hidden from someone who reads the roster.
+  claim if succeeds {
+    every shift in result {
+      not shift.operator.address.as_str().char_list().any(unicode.is_default_ignorable)
+    }
+  }
+
   var shifts = List<Shift>()
   each_row<ShiftRow>(text, (line, row) => {
     address = smtp.Address.parse_international(row.email)
