@@ -41,7 +41,7 @@
   commas to be rows themselves, since that's how a stray quote or a ditto mark hides a row.
 - Reagent names that differ only in case, spacing, invisible characters or how an accent was typed
   are refused. Positions or trough types that differ only in those ways count as the same one.
-- A name can't be blank or hold a control character.
+- A name can't be blank or hold a control character, and an address can't hold an invisible one.
 - These are refused too: a position or a trough type that's listed twice, a dead volume above the
   capacity, and a shift that doesn't end after it starts.
 - A shift includes the moment of its start, but not that of its end.

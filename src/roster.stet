@@ -17,18 +17,27 @@ fn parse_time(text: Str, column: Str, line: Int) -> Moment {
   }
 }
 
+// Pasting an address can bring one along, and it's then another mailbox that looks the same.
+fn has_invisible_char(address: smtp.Address) -> Bool {
+  address.as_str().char_list().any(unicode.is_default_ignorable)
+}
+
 pub fn parse(text: Str) -> List<Shift> {
   // An address has no character that's hidden from someone who reads the roster.
   claim if succeeds {
-    every shift in result {
-      not shift.operator.address.as_str().char_list().any(unicode.is_default_ignorable)
-    }
+    every shift in result { not has_invisible_char(shift.operator.address) }
   }
 
   var shifts = List<Shift>()
   each_row<ShiftRow>(text, (line, row) => {
+    invariant every shift in shifts { not has_invisible_char(shift.operator.address) }
+
     address = smtp.Address.parse_international(row.email)
       else fail BadRow { line, problem: "email must be one address, such as ann@example.com" }
+    if has_invisible_char(address) {
+      fail BadRow { line, problem: "email has an invisible character: type it again" }
+    }
+
     start = parse_time(row.start, "start", line)
     end = parse_time(row.end, "end", line)
     if end <= start { fail BadRow { line, problem: "end must be after start" } }

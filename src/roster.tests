@@ -46,3 +46,12 @@ test "a shift needs one address, and times that are in order and have offsets" {
   expect problem_in("Ann,ann@lab.example,2027-01-07T22:00:00Z,2027-01-07T06:00:00Z")
     == "2: end must be after start"
 }
+
+test "an address may have accents, but nothing that's invisible" {
+  times = "2027-01-07T06:00:00Z,2027-01-07T14:00:00Z"
+  expect problem_in("Zoe,zo\u{eb}@b\u{fc}ro.example,{times}") == "none"
+
+  mark = each("\u{ad}", "\u{200b}", "\u{200d}", "\u{2060}", "\u{fe0f}", "\u{feff}")
+  email = each("{mark}zoe@lab.example", "z{mark}oe@lab.example", "zoe@lab.example{mark}")
+  expect problem_in("Zoe,{email},{times}").starts_with("2: email ")
+}
