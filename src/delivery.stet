@@ -73,6 +73,7 @@ pub fn Mailer.send(self, sheet: Sheet, operator: smtp.Mailbox) {
   claim succeeds == (mail.send returned :accepted(_))
   claim (fails Undelivered.unconfirmed(_)) == (mail.send returned :outcome_unknown(_))
   claim mail.send.calls.size <= 1
+  claim never uses network except [mail.send]
   claim before mail.send(_, sent, _) {
     sent.to == [operator] and sent.cc.is_empty() and sent.bcc.is_empty() and sent.text == sheet.text
   }
