@@ -12,6 +12,15 @@
 - **Who is on shift?** Whoever a roster file lists for the moment when the sheet has been printed
   and is about to be mailed. Where shifts overlap, it's the operator who started last, and among
   those, the one listed first.
+- **Should a file that says where reagents go be refused?** A `position` in the schedule or a
+  `reagent` in the deck is ignored without a warning. So a deck that has Beads at A1 can get a sheet
+  with Ethanol there. The command could refuse those columns, or follow them.
+- **Are `A1` and `A01` one position?** They count as two, as do names that differ in a look-alike
+  letter or hyphen. A deck that lists one place both ways gets two reagents there. Ruling that out
+  needs the robot's own list of positions.
+- **Should a schedule that may be cut short be refused?** It's read as it stands, so a last `96`
+  that's cut to `9` gives a short fill, and a header alone gets an empty sheet. Requiring a final
+  line break would catch a cut within a row, but would refuse some good files too.
 
 ## Rules that must always hold
 
@@ -33,10 +42,10 @@
 - If there are too few troughs, the reagents that draw less are the ones named as not fitting.
 - An aspiration of 0 nL still takes its overage, and its reagent still gets a trough.
 - A schedule with no aspirations gets a sheet that leaves every trough empty.
-- Columns may be in any order and any case. Other columns are ignored, including a `position` in
-  the schedule or a `reagent` in the deck. Blank rows, and spaces around a cell, are ignored too.
+- Columns may be in any order and any case. Other columns are ignored, and so are blank rows, and
+  ordinary spaces and tabs around a cell.
 - A file is refused if two of its columns have the same name, even ones that aren't used, or if a
-  row that isn't blank has more or fewer cells than the header.
+  row that isn't blank has more or fewer cells than the header. Any number of headings may be empty.
 - A cell in quotes may have line breaks. But its row is refused if two of its lines have enough
   commas to be rows themselves, since that's how a stray quote or a ditto mark hides a row.
 - Reagent names that differ only in case, spacing, invisible characters or how an accent was typed
@@ -46,6 +55,8 @@
   capacity, and a shift that doesn't end after it starts.
 - A shift includes the moment of its start, but not that of its end.
 - The sheet is printed before it's mailed, so it's there even if the mail fails.
-- If SMTP_LOGIN is set, a relay gets the mail only after that login, and the login only over TLS.
+- If SMTP_LOGIN is set, a relay gets the mail only after that login, and the login only over TLS. An
+  empty SMTP_LOGIN counts as not set.
+- If an option is given twice, the last one counts.
 - Each run tries the mail once, and running again sends another copy.
 - The relay gets 30 seconds for each command, and 10 minutes to confirm the whole mail.

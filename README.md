@@ -65,8 +65,9 @@ The plan, for every schedule, deck and overage:
 - Every reagent in the schedule is at exactly one position, and no position holds two.
 - A schedule is refused for lack of room only if no layout could hold it. Each reagent that's named
   can't be fitted along with all those that draw as much or more.
-- No reagent or position is read under two spellings. Which spellings count as one name is only
-  tested.
+- Spellings that count as one name are never read as two reagents or two positions. Which spellings
+  those are is only tested. Others count as different even if they look alike, such as `A1` and
+  `A01`, or a Latin and a Cyrillic A.
 
 The sheet:
 
@@ -84,6 +85,7 @@ The command:
 - The mail has one recipient: the operator whom the roster file has on shift at the clock's time.
   That lookup finds a shift whenever one covers that time. It takes the one that began last, and of
   those, the first that's listed.
+- No address that's read from the roster has an invisible character.
 - A run tries the mail at most once.
 - Apart from `--help`, exit code 0 means that the sheet was printed and, unless it's `--no-mail`,
   that the relay accepted the mail.
@@ -95,14 +97,15 @@ that fails stops the run with exit code 2.
 
 ## What's only tested
 
-- Turning the CSV files' text into aspirations, troughs, positions and shifts.
+- Turning the CSV files' text into aspirations, troughs, positions and shifts. That
+  includes refusing a file in which a stray quote mark hides a row.
 - The sheet's title, headings and closing advice, and that it says nothing more. Generated runs'
   sheets are read back, and checked against a model that follows the run a channel at a time.
 - The messages, including the one that names a reagent that won't fit, and exit codes 1 to 4.
 - That the chosen troughs waste the least dead volume, against a search of every layout.
 - Mailing, against a simulated relay and a real one on the loopback address. That covers refusals,
   lost replies, time limits, STARTTLS, the login, and how the HTML is escaped. Port 465 was only
-  tried by hand, as far as the login.
+  tried by hand.
 
 `stet prove --thorough` checks the proofs, and `stet test --thorough --scripts` runs the tests. The
 real relay needs `python3` and `openssl`.

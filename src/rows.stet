@@ -12,8 +12,8 @@ fn is_name(text: Str) -> Bool {
   not spelling_key(text).is_empty() and not text.char_list().any(c => c.is_unsafe_to_print())
 }
 
-// Names that a person could take for one another have the same key. They may differ in case,
-// spacing, invisible characters, or how an accent was typed.
+// Names have the same key if they differ only in case, spacing, invisible characters, or how an
+// accent was typed. Letters or hyphens that only look alike give different keys.
 pub fn spelling_key(name: Str) -> Text {
   var visible = ""
   for c in name.chars {
