@@ -168,6 +168,43 @@ test "a refusal names each reagent that won't fit, and says why" with scenarios 
   })
 }
 
+// Prints the sheet for these two files, with the example's trough types.
+fn run_with(schedule: Str, deck: Str) -> CommandResult {
+  write_file("schedule.csv", schedule)
+  write_file("deck.csv", deck)
+  run_command("{command} --no-mail")
+}
+
+// The example's deck, with these cells in a reagent column. They're for A1, A2, B1 and B2.
+fn deck_fixing(cells: [Str; 4]) -> Text {
+  "position,trough,reagent\nA1,Deep,{cells[0]}\nA2,Low profile,{cells[1]}\n"
+    + "B1,Deep,{cells[2]}\nB2,Low profile,{cells[3]}\n"
+}
+
+// A whole sheet, given the lines between its title and its closing advice.
+fn sheet_with(instructions: Str) -> Text {
+  "Deck setup sheet for schedule.csv\n\n{instructions}\n\n"
+    + "Pour at least the fill, and no more than the capacity. Each fill covers the\n"
+    + "aspirations, 2,000 nL of overage per channel, and the dead volume.\n"
+}
+
+const beads_and_ethanol = "{schedule_header}Beads,45000,96\nEthanol,400000,96\n"
+
+const beads_at_a1_and_ethanol_at_b1 = """
+  Position  Reagent  Trough   Fill (nL)  Fill (mL)  Capacity (mL)
+  A1        Beads    Deep     8,512,000   8.512000     100.000000
+  B1        Ethanol  Deep    42,592,000  42.592000     100.000000
+
+  Leave empty: A2, B2
+  """
+
+test "reagents go where the deck says" with scenarios {
+  in_lab(() => {
+    expect run_with(beads_and_ethanol, deck_fixing(["Beads", "", "Ethanol", ""]))
+      == CommandResult { stdout: sheet_with(beads_at_a1_and_ethanol_at_b1) }
+  })
+}
+
 type Reagent = water | beads | dye
 type Volume = Int where 0 <= it <= 1_500
 type Head = Int where 1 <= it <= 8
