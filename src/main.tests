@@ -300,6 +300,85 @@ test "any run that can fit gets a sheet that covers it, and any other is refused
   })
 }
 
+// A file says that this reagent is at position P{at}.
+data Fix { reagent: Reagent, at: Int where 0 <= it <= 3 }
+type Fixes = List<Fix> where it.size <= 2
+
+// Gives the deck a reagent column, and returns the fixes for which it had a cell.
+fn write_deck_fixing(fixes: [Fix], shapes: [Shape]) -> List<Fix> {
+  var deck = "position,trough,reagent\n", written = List<Fix>()
+  for at in 0..shapes.size {
+    deck += "P{at},T{at},"
+    if fixes.first_where(each => each.at == at) is some(fix) {
+      deck += fix.reagent.name
+      written.push(fix)
+    }
+
+    deck += "\n"
+  }
+
+  write_file("deck.csv", deck)
+  written
+}
+
+fn is_contradictory(fixes: [Fix]) -> Bool {
+  fixes.any(a => fixes.any(b => (a.reagent == b.reagent) != (a.at == b.at)))
+}
+
+// Tries each reagent in each trough that isn't taken, and that no fix rules out.
+fn can_fit_fixed(needs: [(Text, Int)], shapes: [Shape], fixes: [Fix], used: [Int] = []) -> Bool {
+  (reagent, volume) = needs.first() else return true
+  for at, shape in shapes {
+    if used.has(at) or volume > shape.usable { continue }
+    if fixes.any(fix => (fix.reagent.name == reagent) != (fix.at == at)) { continue }
+    if can_fit_fixed(needs[1..], shapes, fixes, used + [at]) { return true }
+  }
+
+  false
+}
+
+// A fixed reagent has a row at its own position or nowhere, and no other reagent has one there.
+fn expect_fixes_are_kept(sheet_text: Str, fixes: [Fix]) {
+  for fix in fixes {
+    for line in sheet_text.lines() {
+      expect line.starts_with("P{fix.at} ") == line.contains(" {fix.reagent.name} ")
+    }
+  }
+}
+
+// The reagents that aren't named fit together, and none that's named could join them.
+fn expect_refusal_is_right(stderr: Str, needs: [(Text, Int)], shapes: [Shape], fixes: [Fix]) {
+  unnamed = needs.filter(((reagent, _)) => not stderr.contains("\"{reagent}\" won't fit"))
+  expect can_fit_fixed(unnamed, shapes, fixes)
+  for need in needs {
+    if not unnamed.has(need) { expect not can_fit_fixed(unnamed + [need], shapes, fixes) }
+  }
+}
+
+test "whatever the files fix, a sheet keeps to it, and there's a sheet if one can" (
+  draws: Draws,
+  shapes: Shapes,
+  in_deck: Fixes,
+) with scenarios {
+  in_lab(() => {
+    write_run(draws, shapes)
+    fixes = write_deck_fixing(in_deck, shapes)
+    taken = taken_by(draws, 2_000)
+    needs = taken.map((reagent, volume) => (copy reagent, volume))
+    result = run_command("{command} --no-mail")
+    if is_contradictory(fixes) {
+      expect result.exit_code == 2 and result.stdout == ""
+    } else if can_fit_fixed(needs, shapes, fixes) {
+      expect result.exit_code == 0
+      expect_deck_is_ready(result.stdout, taken, shapes)
+      expect_fixes_are_kept(result.stdout, fixes)
+    } else {
+      expect result.exit_code == 1 and result.stdout == ""
+      expect_refusal_is_right(result.stderr, needs, shapes, fixes)
+    }
+  })
+}
+
 test "the schedule's file name can't add a line to the sheet" with scenarios {
   in_lab(() => {
     name = "run\nLeave empty: A1"
