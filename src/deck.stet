@@ -7,8 +7,8 @@ pub data Trough { name: Text, capacity: Nanolitres, dead_volume: Nanolitres }
 // The most that a run can draw from a full trough.
 pub fn Trough.usable(self) -> Int { @capacity - @dead_volume }
 
-// A position on the deck, with its trough.
-pub data Slot { position: Text, trough: Trough }
+// A position on the deck, with its trough. If a reagent is fixed there, no other may use it.
+pub data Slot { position: Text, trough: Trough, fixed: Text? = none }
 
 pub type Deck { pub readonly slots: List<Slot> = [] }
   claim @slots.all_distinct(slot => slot.position)
@@ -23,4 +23,9 @@ pub fn Deck.add(edit self, take slot: Slot) -> Bool {
   if @slots.any(each => each.position == slot.position) { return false }
   @slots.push(slot)
   true
+}
+
+// Returns where the reagent is fixed, or none if it may go in any trough that's free.
+pub fn Deck.home_of(self, reagent: Str) -> read Slot? {
+  @slots.first_where(slot => slot.fixed == reagent)
 }

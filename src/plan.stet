@@ -42,20 +42,29 @@ spec fn pours_meet(stations: [Station], demands: [Demand]) -> Bool {
   }
 }
 
-fn Station.can_take(self, volume: Nanolitres) -> Bool {
-  @pour is none and volume <= @slot.trough.usable()
+// A fixed reagent can only go in its own trough, and any other only where nothing is fixed.
+fn Station.can_take(self, demand: Demand, is_fixed: Bool) -> Bool {
+  @pour is none
+    and demand.volume <= @slot.trough.usable()
+    and if is_fixed { @slot.fixed == demand.reagent } else { @slot.fixed is none }
 }
 
-// Of the empty troughs that are large enough, finds the first with the least dead volume, since
-// that much reagent is thrown away.
-fn best_station(stations: [Station], volume: Nanolitres) -> Size? {
-  claim if result is some(at) { at < stations.size and stations[at].can_take(volume) }
-  claim if result is none {
-    every station in stations { not station.can_take(volume) }
+// Of the troughs that can take the demand, finds the first with the least dead volume, since that
+// much reagent is thrown away.
+fn best_station(stations: [Station], demand: Demand, is_fixed: Bool) -> Size? {
+  claim if result is some(at) {
+    at < stations.size and stations[at].can_take(demand, is_fixed)
   }
 
-  at = try stations.find_min_by(each => (not each.can_take(volume), each.slot.trough.dead_volume))
-  if stations[at].can_take(volume) { at } else { none }
+  claim if result is none {
+    every station in stations { not station.can_take(demand, is_fixed) }
+  }
+
+  at = try stations.find_min_by(each => {
+    (not each.can_take(demand, is_fixed), each.slot.trough.dead_volume)
+  })
+
+  if stations[at].can_take(demand, is_fixed) { at } else { none }
 }
 
 fn largest_first(by_reagent: Map<Text, Nanolitres>) -> List<Demand> {
@@ -68,7 +77,7 @@ fn largest_first(by_reagent: Map<Text, Nanolitres>) -> List<Demand> {
   by_reagent.map((reagent, volume) => Demand { reagent, volume }).sorted_by(each => -each.volume)
 }
 
-// `demands` has to be largest first. A trough that holds one demand then holds every later one, so
+// `demands` has to be largest first. A free trough that holds one then holds every later one, so
 // no choice of trough can leave out a reagent that another choice would have made room for.
 fn place(demands: [Demand], deck: Deck) -> List<Station> {
   proved require demands.all_distinct(demand => demand.reagent) and is_largest_first(demands)
@@ -90,7 +99,8 @@ fn place(demands: [Demand], deck: Deck) -> List<Station> {
       every each in demands[..done] { stations.count(station => station.holds(each.reagent)) == 1 }
     }
 
-    if best_station(stations, demand.volume) is some(at) {
+    is_fixed = deck.home_of(demand.reagent) is not none
+    if best_station(stations, demand, is_fixed) is some(at) {
       fill = demand.volume + stations[at].slot.trough.dead_volume
       stations[at].pour = Pour { reagent: demand.reagent, fill }
     } else {

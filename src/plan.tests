@@ -1,11 +1,12 @@
 import ./deck { Trough }
 
-// Each pair is a trough's capacity and its dead volume. The positions are P0, P1 and so on.
-fn deck_of(troughs: [(Int, Int)]) -> Deck {
+// Each pair is a trough's capacity and its dead volume. The positions are P0, P1 and so on, and
+// `fixed` has the reagents that are fixed at some of them.
+fn deck_of(troughs: [(Int, Int)], fixed: Map<Int, Text> = Map()) -> Deck {
   var deck = Deck.new()
   for at, (capacity, dead_volume) in troughs {
     trough = Trough { name: "T{at}", capacity, dead_volume }
-    expect deck.add(Slot { position: "P{at}", trough })
+    expect deck.add(Slot { position: "P{at}", trough, fixed: fixed.get(at) })
   }
 
   deck
@@ -15,8 +16,13 @@ fn draw(reagent: Str, volume_per_channel: Int, channels: Int = 1) -> Aspiration 
   Aspiration { reagent, volume_per_channel, channels }
 }
 
-fn pours(schedule: [Aspiration], troughs: [(Int, Int)], overage: Int = 0) -> Text {
-  set_up(schedule, deck_of(troughs), overage)
+fn pours(
+  schedule: [Aspiration],
+  troughs: [(Int, Int)],
+  overage: Int = 0,
+  fixed: [(Int, Text)] = [],
+) -> Text {
+  set_up(schedule, deck_of(troughs, Map.of_pairs(fixed)), overage)
     .map(station => if station.pour is some(pour) { "{pour.reagent}={pour.fill}" } else { "-" })
     .join(" ")
 }
@@ -64,6 +70,22 @@ test "an empty schedule pours nothing, and an empty deck holds nothing" {
   expect pours([draw("a", 0)], []) fails NoRoom { unplaced: [Demand { reagent: "a", volume: 0 }] }
 }
 
+test "a fixed reagent keeps its trough, even if another would waste less" {
+  expect pours([draw("a", 5), draw("b", 9)], [(100, 20), (100, 10), (100, 15)], fixed: [(0, "a")])
+    == "a=25 b=19 -"
+}
+
+test "a fixed reagent is never moved, and its trough goes to no other" {
+  unplaced = [Demand { reagent: "a", volume: 50 }, Demand { reagent: "c", volume: 1 }]
+  expect pours([draw("a", 50), draw("b", 2), draw("c", 1)], [(100, 0), (49, 0)], fixed: [
+    (1, "a"),
+  ]) fails NoRoom { unplaced }
+}
+
+test "a trough that's fixed for a reagent that isn't used stays empty" {
+  expect pours([draw("a", 5)], [(100, 0), (100, 10)], fixed: [(0, "b")]) == "- a=15"
+}
+
 test "a deck can't have one position twice" {
   var deck = deck_of([(100, 0)])
   trough = Trough { name: "other", capacity: 1, dead_volume: 0 }
@@ -100,4 +122,21 @@ test "a plan is found whenever one exists, and none wastes less" (
   } else {
     expect set_up(schedule, deck_of(troughs), 0) fails NoRoom { .. }
   }
+}
+
+test "a fixed reagent leaves the others as they'd be on a deck without its trough" (
+  volumes: FewVolumes,
+  shapes: FewTroughs,
+  fixed_volume: Small,
+) {
+  troughs = shapes.map(((usable, dead)) => (usable + dead, Int(dead)))
+  schedule = List.filled_by(volumes.size, at => draw("r{at}", volumes[at]))
+  beside = pours(schedule + [draw("x", fixed_volume)], [(12, 0)] + troughs, fixed: [
+    (0, "x"),
+  ]) catch NoRoom(refusal) {
+    expect pours(schedule, troughs) fails NoRoom { unplaced: refusal.unplaced }
+    return
+  }
+
+  expect beside == "x={fixed_volume} {pours(schedule, troughs)}".trim()
 }

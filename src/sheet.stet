@@ -110,10 +110,20 @@ pub proof fn gives_every_reagent(
 // Says why a reagent was left without a trough.
 pub fn why_unplaced(demand: Demand, deck: Deck) -> Text {
   lead = "\"{demand.reagent}\" won't fit: the run draws {demand.volume.with_commas()} nL of it"
+  if deck.home_of(demand.reagent) is some(home) {
+    return "{lead}, and it's fixed at {home.position}, whose trough only holds "
+      + "{home.trough.usable().with_commas()} nL above its dead volume"
+  }
+
   most = deck.slots.map(slot => slot.trough.usable()).max()
     else return "{lead}, and the deck has no troughs"
   if most < demand.volume {
     "{lead}, and no trough holds more than {most.with_commas()} nL above its dead volume"
+  } else if deck.slots.any(
+    slot => slot.fixed is not none and demand.volume <= slot.trough.usable()
+  ) {
+    // The reagent that's fixed there may not need it, or may not fit in it.
+    "{lead}, and every trough that's large enough is fixed or needed for another reagent"
   } else {
     "{lead}, and every trough that's large enough is needed for another reagent"
   }

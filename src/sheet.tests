@@ -58,3 +58,16 @@ test "a reagent that would just fit a trough isn't said to be too large for it" 
   expect why_unplaced(Demand { reagent: "a", volume: 99_999_001 }, deck)
     .ends_with("no trough holds more than 99,999,000 nL above its dead volume")
 }
+
+test "a trough that's fixed, but may stand empty, isn't said to be needed" {
+  var deck = Deck.new()
+  trough = Trough { name: "Shallow", capacity: 100, dead_volume: 10 }
+  expect deck.add(Slot { position: "A1", trough, fixed: "b" })
+  expect deck.add(station("A2", none).slot)
+  expect why_unplaced(Demand { reagent: "a", volume: 90 }, deck)
+    .ends_with("every trough that's large enough is fixed or needed for another reagent")
+  expect why_unplaced(Demand { reagent: "a", volume: 91 }, deck)
+    .ends_with("every trough that's large enough is needed for another reagent")
+  expect why_unplaced(Demand { reagent: "b", volume: 91 }, deck)
+    .ends_with("it's fixed at A1, whose trough only holds 90 nL above its dead volume")
+}
