@@ -25,6 +25,11 @@ pub fn Deck.add(edit self, take slot: Slot) -> Bool {
   true
 }
 
+// Returns the same deck, with `reagent_at(position)` as what's fixed at each position.
+pub fn Deck.with_fixed(self, reagent_at: fn(Str) -> Text?) -> Deck {
+  Deck { slots: @slots.map(slot => Slot { ..slot, fixed: reagent_at(slot.position) }) }
+}
+
 // Returns where the reagent is fixed, or none if it may go in any trough that's free.
 pub fn Deck.home_of(self, reagent: Str) -> read Slot? {
   @slots.first_where(slot => slot.fixed == reagent)

@@ -1,7 +1,8 @@
 // Reads the schedule, the trough types and the deck layout from CSV.
 import csv
 import ./deck { Deck, Slot, Trough }
-import ./rows { BadRow, Name, each_row, spelling_key }
+import ./fixing { Mention, Origin }
+import ./rows { BadRow, Name, NameOrBlank, each_row, name_in, spelled_twice, spelling_key }
 import ./schedule { Aspiration, Channels }
 import ./units { Nanolitres }
 
@@ -12,29 +13,38 @@ data AspirationRow is csv.Csv {
 }
 
 data TroughRow is csv.Csv { trough: Name, capacity_nl: Nanolitres, dead_volume_nl: Nanolitres }
-data SlotRow is csv.Csv { position: Name, trough: Name }
+data SlotRow is csv.Csv { position: Name, trough: Name, reagent: NameOrBlank = "" }
+
+// `mentions` has each reagent's first row.
+pub data ScheduleFile { aspirations: List<Aspiration>, mentions: List<Mention> }
+
+// Nothing is fixed in `deck` yet. `mentions` has each row that gives a reagent.
+pub data DeckFile { deck: Deck, mentions: List<Mention> }
 
 // Two spellings of a name are refused. As two reagents they might put one liquid at two positions,
 // and as one they might mix up "1 mM" with "1 MM".
-pub fn parse_schedule(text: Str) -> List<Aspiration> {
+pub fn parse_schedule(text: Str) -> ScheduleFile {
   claim if succeeds {
-    every a in result {
-      every b in result {
+    every a in result.aspirations {
+      every b in result.aspirations {
         if spelling_key(a.reagent) == spelling_key(b.reagent) { a.reagent == b.reagent }
       }
     }
   }
 
-  var schedule = List<Aspiration>(), spellings = Map<Text, Text>()
+  var schedule = List<Aspiration>(), mentions = List<Mention>(), spellings = Map<Text, Text>()
   each_row<AspirationRow>(text, (line, row) => {
     invariant every each in schedule { spellings.get(spelling_key(each.reagent)) == each.reagent }
 
+    known = spellings.size
     first = spellings.get_or_insert(spelling_key(row.reagent), row.reagent)
     if first != row.reagent {
-      fail BadRow {
-        line,
-        problem: "\"{row.reagent}\" looks like \"{first}\": spell them the same, or rename one",
-      }
+      fail BadRow { line, problem: spelled_twice(row.reagent, first) }
+    }
+
+    if spellings.size > known {
+      origin = Origin { file: :schedule, line }
+      mentions.push(Mention { origin, reagent: row.reagent, position: none })
     }
 
     schedule.push(Aspiration {
@@ -44,7 +54,7 @@ pub fn parse_schedule(text: Str) -> List<Aspiration> {
     })
   })
 
-  schedule
+  ScheduleFile { aspirations: schedule, mentions }
 }
 
 // Returns the trough types by their spelling keys.
@@ -71,14 +81,14 @@ pub fn parse_troughs(text: Str) -> Map<Text, Trough> {
 }
 
 // `troughs` is what `parse_troughs` returned.
-pub fn parse_deck(text: Str, troughs: Map<Text, Trough>) -> Deck {
+pub fn parse_deck(text: Str, troughs: Map<Text, Trough>) -> DeckFile {
   // Nor is one position there twice, under two spellings.
   claim if succeeds {
-    result.slots.all_distinct(slot => spelling_key(slot.position))
+    result.deck.slots.all_distinct(slot => spelling_key(slot.position))
   }
 
-  var deck = Deck.new(), positions = Set<Text>()
-  each_row<SlotRow>(text, (line, row) => {
+  var deck = Deck.new(), mentions = List<Mention>(), positions = Set<Text>()
+  each_row<SlotRow>(text, optional: ["reagent"], (line, row) => {
     invariant every slot in deck.slots { positions.has(spelling_key(slot.position)) }
     invariant deck.slots.all_distinct(slot => spelling_key(slot.position))
 
@@ -88,7 +98,12 @@ pub fn parse_deck(text: Str, troughs: Map<Text, Trough>) -> Deck {
     if not (is_new and deck.add(Slot { position: row.position, trough })) {
       fail BadRow { line, problem: "position \"{row.position}\" is listed twice" }
     }
+
+    if name_in(row.reagent) is some(reagent) {
+      origin = Origin { file: :deck, line }
+      mentions.push(Mention { origin, reagent, position: row.position })
+    }
   })
 
-  deck
+  DeckFile { deck, mentions }
 }

@@ -10,12 +10,14 @@ fn schedule_problem(rows: Str) -> Text {
   problem_in(() => { _ = parse_schedule("{schedule_header}{rows}") })
 }
 
+fn aspirations_in(text: Str) -> List<Aspiration> { parse_schedule(text).aspirations }
+
 fn troughs_problem(rows: Str) -> Text {
   problem_in(() => { _ = parse_troughs("{troughs_header}{rows}") })
 }
 
 fn deck_with(rows: Str) -> Deck {
-  parse_deck("position,trough\n{rows}", parse_troughs("{troughs_header}Deep,900,50\n"))
+  parse_deck("position,trough\n{rows}", parse_troughs("{troughs_header}Deep,900,50\n")).deck
 }
 
 fn deck_problem(rows: Str) -> Text {
@@ -25,7 +27,7 @@ fn deck_problem(rows: Str) -> Text {
 test "a schedule is read as a spreadsheet saves it" {
   text = "\u{feff}Step,Channels, Reagent ,volume_per_channel_nl\r\n"
     + "1,8,\"Tris, pH 8\",50000\r\n,,,\r\n\r\n2, 1 , Enzyme , 0\r\n"
-  expect parse_schedule(text) == [
+  expect aspirations_in(text) == [
     Aspiration { reagent: "Tris, pH 8", volume_per_channel: 50_000, channels: 8 },
     Aspiration { reagent: "Enzyme", volume_per_channel: 0, channels: 1 },
   ]
@@ -35,13 +37,13 @@ test "spaces around a cell are ignored, even if it's in quotes" {
   (before, after) = each((" ", ""), ("", " "), ("\t ", " \t"))
   text = "channels,{before}\"reagent\"{after},volume_per_channel_nl\n"
     + "8,{before}\"Tris, pH 8\"{after},{before}\"50000\"{after}\r\n"
-  expect parse_schedule(text)
+  expect aspirations_in(text)
     == [Aspiration { reagent: "Tris, pH 8", volume_per_channel: 50_000, channels: 8 }]
 }
 
 test "a blank row is ignored, wherever it is and however many cells it has" {
   blank = "{each("", " \t", ",", ",,", " , , , ")}{each("\n", "\r\n")}"
-  expect parse_schedule("\u{feff}{blank}{schedule_header}{blank}a,5,8\n{blank}")
+  expect aspirations_in("\u{feff}{blank}{schedule_header}{blank}a,5,8\n{blank}")
     == [Aspiration { reagent: "a", volume_per_channel: 5, channels: 8 }]
 
   // It still counts as a line.
@@ -53,14 +55,14 @@ test "a blank row is ignored, wherever it is and however many cells it has" {
 }
 
 test "a row of empty cells in quotes is blank too" {
-  expect parse_schedule("{schedule_header}\"\",\" \",\"\"\n").is_empty()
-  expect parse_schedule("{schedule_header},\"\n\",\n").is_empty()
+  expect aspirations_in("{schedule_header}\"\",\" \",\"\"\n").is_empty()
+  expect aspirations_in("{schedule_header},\"\n\",\n").is_empty()
 }
 
 test "a row of empty cells in quotes isn't taken for the header, or refused for its length" {
   aspirations = [Aspiration { reagent: "a", volume_per_channel: 5, channels: 8 }]
-  expect parse_schedule("\"\",\"\",\"\"\r\n{schedule_header}a,5,8\n") == aspirations
-  expect parse_schedule("{schedule_header}\"\"\na,5,8\n") == aspirations
+  expect aspirations_in("\"\",\"\",\"\"\r\n{schedule_header}a,5,8\n") == aspirations
+  expect aspirations_in("{schedule_header}\"\"\na,5,8\n") == aspirations
 }
 
 table Spacing | typed: Str {
@@ -82,7 +84,7 @@ test "a blank row changes nothing but the lines' numbers, however it's written" 
 ) {
   blank = cells.map(cell => cell.typed()).join(",") + each("\n", "\r\n")
   text = "{blank}{schedule_header}{blank}a,5,8\n{blank}"
-  expect parse_schedule(text) == [Aspiration { reagent: "a", volume_per_channel: 5, channels: 8 }]
+  expect aspirations_in(text) == [Aspiration { reagent: "a", volume_per_channel: 5, channels: 8 }]
   expect parse_schedule("{text}a,5,0") fails BadRow { line: 6, .. }
 }
 
@@ -101,7 +103,7 @@ test "every aspiration is read as it was written, whatever its size" (
   draws: List<(Nanolitres, Channels)>,
 ) {
   rows = draws.map(((volume, channels)) => "a,{volume},{channels}\n")
-  expect parse_schedule(schedule_header + rows.join(""))
+  expect aspirations_in(schedule_header + rows.join(""))
     == draws.map(((volume_per_channel, channels)) => Aspiration {
       reagent: "a",
       volume_per_channel,
@@ -139,7 +141,7 @@ test "whatever the notes say, a schedule is read whole or refused" (notes: Notes
     written.push(Aspiration { reagent: "r{at}", volume_per_channel: at, channels: 8 })
   }
 
-  schedule = parse_schedule(text) catch _ {
+  schedule = aspirations_in(text) catch _ {
     expect notes.any(note => not note.is_well_quoted)
     return
   }
@@ -161,7 +163,8 @@ test "a stray quote mark can't hide a row in the header, or in the deck" {
 test "a trough is read as it was written, whatever its size" (a: Nanolitres, b: Nanolitres) {
   trough = Trough { name: "Deep", capacity: max(a, b), dead_volume: min(a, b) }
   troughs = parse_troughs("{troughs_header}Deep,{trough.capacity},{trough.dead_volume}")
-  expect parse_deck("position,trough\nA1,Deep", troughs).slots == [Slot { position: "A1", trough }]
+  expect parse_deck("position,trough\nA1,Deep", troughs).deck.slots
+    == [Slot { position: "A1", trough }]
 }
 
 test "a volume is a whole number of nanolitres, on at least one channel" {
@@ -196,7 +199,7 @@ test "spellings are compared beyond ASCII, in reagents, trough types and positio
   expect deck_problem("{first},Deep\n{other},Deep") == "3: position \"{other}\" is listed twice"
 
   troughs = parse_troughs("{troughs_header}{first},9,1")
-  expect parse_deck("position,trough\nA1,{other}", troughs).slots[0].trough.name == first
+  expect parse_deck("position,trough\nA1,{other}", troughs).deck.slots[0].trough.name == first
 }
 
 test "names that a person can tell apart are different reagents" {
@@ -206,7 +209,7 @@ test "names that a person can tell apart are different reagents" {
     ("NaCl 1.5 M", "NaCl 15 M"),
     ("Mix +", "Mix -"),
   )
-  schedule = parse_schedule("{schedule_header}{first},1,1\n{other},1,1")
+  schedule = aspirations_in("{schedule_header}{first},1,1\n{other},1,1")
   expect schedule.map(aspiration => aspiration.reagent) == [first, other]
 }
 
@@ -234,4 +237,35 @@ test "mistakes in the trough types and the deck are refused" {
   expect deck_problem("A1,Wide") == "2: \"Wide\" isn't one of the trough types"
   expect deck_problem("A1,Deep\nA1,Deep") == "3: position \"A1\" is listed twice"
   expect deck_problem("A1,Deep\na 1,Deep") == "3: position \"a 1\" is listed twice"
+}
+
+// What the mentions say, as in "2: Beads at A1".
+fn said(mentions: [Mention]) -> List<Text> {
+  mentions.map(each => "{each.origin.line}: {each.reagent} at {each.position else "any"}")
+}
+
+fn said_by_deck(text: Str) -> List<Text> {
+  said(parse_deck(text, parse_troughs("{troughs_header}Deep,900,50\n")).mentions)
+}
+
+test "a cell with nothing to see in it fixes nothing" {
+  blank = each("", " \t", "\"\"", "\u{a0}", "\u{200b}", "\"\n\"")
+  expect said_by_deck("position,trough,reagent\nA1,Deep, Beads \nA2,Deep,{blank}\n")
+    == ["2: Beads at A1"]
+}
+
+test "a column that fixes reagents is found however its heading is spelled" {
+  (before, after) = each(("", ""), (" ", "\t"), ("", "\u{a0}"), ("\u{200b}", ""))
+  expect said_by_deck("{before}Reagent{after},position,trough\nBeads,A1,Deep") == ["2: Beads at A1"]
+  expect said_by_deck("reagent,{before}Reagent{after},position,trough\n") fails BadRow {
+    line: 1,
+    problem: "two columns have the same name",
+  }
+}
+
+test "a cell that fixes a reagent can't hold a control character" {
+  expect said_by_deck("position,trough,reagent\nA1,Deep,a\u{1b}[2J") fails BadRow {
+    line: 2,
+    problem: "reagent must be blank or a name, with no control characters",
+  }
 }

@@ -4,6 +4,7 @@ import io
 import printf
 import system
 import ./delivery { Mailer }
+import ./fixing { Origin }
 import ./inputs
 import ./plan
 import ./roster
@@ -34,9 +35,17 @@ claim before inputs.parse_deck(text, troughs) {
     and any cli.read<Options>(_, _, _, _, _) returned options { was_read(options.deck, text) }
 }
 
+claim before fixing.with_fixes(deck, mentions) {
+  any inputs.parse_deck(_, _) returned layout {
+    any inputs.parse_schedule(_) returned steps {
+      deck == layout.deck and mentions == layout.mentions + steps.mentions
+    }
+  }
+}
+
 claim before plan.set_up(aspirations, deck, overage) {
-  inputs.parse_schedule returned aspirations
-    and inputs.parse_deck returned deck
+  (any inputs.parse_schedule(_) returned steps { aspirations == steps.aspirations })
+    and fixing.with_fixes returned deck
     and any cli.read<Options>(_, _, _, _, _) returned options { overage == options.overage_nl }
 }
 
@@ -82,7 +91,7 @@ claim never uses network except [Mailer.send]
 // login, SMTP_LOGIN to user:password@HOST.
 data Options {
   schedule: cli.File,      // CSV of reagent, volume_per_channel_nl, channels
-  deck: cli.File,          // CSV of position, trough
+  deck: cli.File,          // CSV of position, trough, and optionally reagent
   troughs: cli.File,       // CSV of trough, capacity_nl, dead_volume_nl
   overage_nl: Nanolitres,  // the extra that each channel takes in each aspiration
   roster: cli.File?,       // CSV of operator, email, start, end
@@ -113,11 +122,26 @@ fn load<T: Owned>(file: cli.File, parse: fn(Str) -> T fails BadRow) -> T {
   }
 }
 
+fn Options.locate(self, origin: Origin) -> Text {
+  file = match origin.file {
+    :deck => @deck
+    :schedule => @schedule
+  }
+
+  "{file.path()}, line {origin.line}"
+}
+
 fn make_sheet(options: Options) -> Sheet {
-  aspirations = load(options.schedule, inputs.parse_schedule)
+  steps = load(options.schedule, inputs.parse_schedule)
   troughs = load(options.troughs, inputs.parse_troughs)
-  deck = load(options.deck, text => inputs.parse_deck(text, troughs))
-  stations = plan.set_up(aspirations, deck, options.overage_nl) catch e {
+  layout = load(options.deck, text => inputs.parse_deck(text, troughs))
+  deck = fixing.with_fixes(layout.deck, layout.mentions + steps.mentions) catch mistake {
+    var reason = "{options.locate(mistake.origin)}: {mistake.problem}"
+    if mistake.earlier is some(earlier) { reason += " (see {options.locate(earlier)})" }
+    fail stop(:bad_input, reason)
+  }
+
+  stations = plan.set_up(steps.aspirations, deck, options.overage_nl) catch e {
     reasons: List<Text> = match e {
       plan.NoRoom(no_room) => no_room.unplaced.map(demand => sheet.why_unplaced(demand, deck))
       TooMuchToCount(too_much) => [sheet.why_uncounted(too_much.reagent)]

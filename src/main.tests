@@ -205,6 +205,30 @@ test "reagents go where the deck says" with scenarios {
   })
 }
 
+test "a reagent can't have a trough that's fixed for another" with scenarios {
+  in_lab(() => {
+    expect run_with(beads_and_ethanol, deck_fixing(["Beads", "", "Wash", ""])) == stopped(1, [
+      "\"Ethanol\" won't fit: the run draws 38,592,000 nL of it, and every trough that's large "
+        + "enough is fixed or needed for another reagent",
+    ])
+  })
+}
+
+test "a deck can't fix a reagent twice, or respell one, even if it's unused" with scenarios {
+  in_lab(() => {
+    expect run_with(beads_and_ethanol, deck_fixing(["Dye", "", "Dye", ""]))
+      == stopped(2, ["deck.csv, line 4: \"Dye\" is fixed at both B1 and A1 (see deck.csv, line 2)"])
+    expect run_with(beads_and_ethanol, deck_fixing(["Dye", "dye", "", ""])) == stopped(2, [
+      "deck.csv, line 3: \"dye\" looks like \"Dye\": spell them the same, or rename one "
+        + "(see deck.csv, line 2)",
+    ])
+    expect run_with(beads_and_ethanol, deck_fixing(["", "", "", "beads"])) == stopped(2, [
+      "schedule.csv, line 2: \"Beads\" looks like \"beads\": spell them the same, or rename one "
+        + "(see deck.csv, line 5)",
+    ])
+  })
+}
+
 type Reagent = water | beads | dye
 type Volume = Int where 0 <= it <= 1_500
 type Head = Int where 1 <= it <= 8

@@ -12,6 +12,15 @@ fn is_name(text: Str) -> Bool {
   not spelling_key(text).is_empty() and not text.char_list().any(c => c.is_unsafe_to_print())
 }
 
+// A cell that may be left blank. It counts as blank if there's nothing in it to see.
+pub type NameOrBlank = Text
+  where spelling_key(it).is_empty() or is_name(it),
+    "must be blank or a name, with no control characters"
+
+pub fn name_in(cell: NameOrBlank) -> Text? {
+  if spelling_key(cell).is_empty() { none } else { cell }
+}
+
 // Names have the same key if they differ only in case, spacing, invisible characters, or how an
 // accent was typed. Letters or hyphens that only look alike give different keys.
 pub fn spelling_key(name: Str) -> Text {
@@ -21,6 +30,10 @@ pub fn spelling_key(name: Str) -> Text {
   }
 
   unicode.name_key(visible)
+}
+
+pub fn spelled_twice(name: Str, first: Str) -> Text {
+  "\"{name}\" looks like \"{first}\": spell them the same, or rename one"
 }
 
 // `typed` is a cell as the file has it, with any quotes.
@@ -54,25 +67,38 @@ fn refuse_joined_rows(cells: [Text], line: Int) {
   }
 }
 
+// An optional column is found under any spelling, such as with a pasted no-break space, since
+// nothing would say that it had been missed.
+fn column_name(heading: Str, optional: [Str]) -> Text {
+  key = spelling_key(heading)
+  if optional.has(key) { key } else { heading.trim().lower_ascii() }
+}
+
 // Passes each row to `handle`, with its line. Columns are found by name, and others are ignored.
-pub fn each_row<T: csv.Csv + Owned>(text: Str, handle: fn(Int, take T) fails BadRow) fails BadRow {
+// The file may lack those in `optional`.
+pub fn each_row<T: csv.Csv + Owned>(
+  text: Str,
+  optional: [Str] = [],
+  handle: fn(Int, take T) fails BadRow,
+) fails BadRow {
   {
     leniency = csv.Leniency { trim_around_quotes: true }
     tidied = csv.repair(with_blank_rows_emptied(text), ',', leniency)
     var reader = csv.named_reader(tidied, ',')
     refuse_joined_rows(reader.names, reader.line)
-    reader.rename_columns(name => name.trim().lower_ascii())
+    reader.rename_columns(heading => column_name(heading, optional))
     for column in csv.column_names<T>() {
-      if not reader.names.has(column) {
+      if not reader.names.has(column) and not optional.has(column) {
         fail BadRow { line: reader.line, problem: "there's no column called {column}" }
       }
     }
 
+    options = csv.RecordOptions { allow_missing: optional, trim_cells: true }
     while reader.next() {
       // A blank row is still here if one of its cells has a line break.
       if reader.row.all(cell => cell.is_blank()) { continue }
       refuse_joined_rows(reader.row, reader.line)
-      handle(reader.line, reader.decode<T>(csv.RecordOptions { trim_cells: true }))
+      handle(reader.line, reader.decode<T>(options))
     }
   } catch e {
     fail match e {
