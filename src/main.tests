@@ -205,6 +205,31 @@ test "reagents go where the deck says" with scenarios {
   })
 }
 
+const positions_header = "reagent,volume_per_channel_nl,channels,position\n"
+const plain_deck = "position,trough\nA1,Deep\nA2,Low profile\nB1,Deep\nB2,Low profile\n"
+
+test "reagents go where the schedule says, and each still has one fill" with scenarios {
+  in_lab(() => {
+    schedule = """
+      reagent,volume_per_channel_nl,channels,Position
+      Beads,45000,96,
+      Ethanol,200000,96,b1
+      Ethanol,200000,96,
+      Elution,30000,96,A2
+      Elution,30000,8,A2
+      """
+    instructions = """
+      Position  Reagent  Trough        Fill (nL)  Fill (mL)  Capacity (mL)
+      A2        Elution  Low profile   4,528,000   4.528000      25.000000
+      B1        Ethanol  Deep         42,784,000  42.784000     100.000000
+      B2        Beads    Low profile   5,712,000   5.712000      25.000000
+
+      Leave empty: A1
+      """
+    expect run_with(schedule, plain_deck) == CommandResult { stdout: sheet_with(instructions) }
+  })
+}
+
 test "a reagent can't have a trough that's fixed for another" with scenarios {
   in_lab(() => {
     expect run_with(beads_and_ethanol, deck_fixing(["Beads", "", "Wash", ""])) == stopped(1, [
