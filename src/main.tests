@@ -370,8 +370,24 @@ fn write_deck_fixing(fixes: [Fix], shapes: [Shape]) -> List<Fix> {
   written
 }
 
-fn is_contradictory(fixes: [Fix]) -> Bool {
-  fixes.any(a => fixes.any(b => (a.reagent == b.reagent) != (a.at == b.at)))
+// Gives the schedule a position column, with each fix on the last row of its reagent that's still
+// blank. Returns the fixes for which it had a row.
+fn write_schedule_fixing(fixes: [Fix], draws: [Draw]) -> List<Fix> {
+  var rows = draws.map(draw => "{draw.reagent.name},{draw.volume},{draw.channels},")
+  var written = List<Fix>()
+  for fix in fixes {
+    row = rows.find_last_where(each => each.starts_with(fix.reagent.name) and each.ends_with(","))
+      else continue
+    rows[row] += "p{fix.at}"
+    written.push(fix)
+  }
+
+  write_file("schedule.csv", positions_header + rows.join("\n"))
+  written
+}
+
+fn has_mistake(fixes: [Fix], shapes: [Shape]) -> Bool {
+  fixes.any(a => a.at >= shapes.size or fixes.any(b => (a.reagent == b.reagent) != (a.at == b.at)))
 }
 
 // Tries each reagent in each trough that isn't taken, and that no fix rules out.
@@ -408,14 +424,15 @@ test "whatever the files fix, a sheet keeps to it, and there's a sheet if one ca
   draws: Draws,
   shapes: Shapes,
   in_deck: Fixes,
+  in_schedule: Fixes,
 ) with scenarios {
   in_lab(() => {
     write_run(draws, shapes)
-    fixes = write_deck_fixing(in_deck, shapes)
+    fixes = write_deck_fixing(in_deck, shapes) + write_schedule_fixing(in_schedule, draws)
     taken = taken_by(draws, 2_000)
     needs = taken.map((reagent, volume) => (copy reagent, volume))
     result = run_command("{command} --no-mail")
-    if is_contradictory(fixes) {
+    if has_mistake(fixes, shapes) {
       expect result.exit_code == 2 and result.stdout == ""
     } else if can_fit_fixed(needs, shapes, fixes) {
       expect result.exit_code == 0
