@@ -10,12 +10,13 @@ data AspirationRow is csv.Csv {
   reagent: Name,
   volume_per_channel_nl: Nanolitres,
   channels: Channels,
+  position: NameOrBlank = "",
 }
 
 data TroughRow is csv.Csv { trough: Name, capacity_nl: Nanolitres, dead_volume_nl: Nanolitres }
 data SlotRow is csv.Csv { position: Name, trough: Name, reagent: NameOrBlank = "" }
 
-// `mentions` has each reagent's first row.
+// `mentions` has each reagent's first row, and each row that gives a position.
 pub data ScheduleFile { aspirations: List<Aspiration>, mentions: List<Mention> }
 
 // Nothing is fixed in `deck` yet. `mentions` has each row that gives a reagent.
@@ -33,7 +34,7 @@ pub fn parse_schedule(text: Str) -> ScheduleFile {
   }
 
   var schedule = List<Aspiration>(), mentions = List<Mention>(), spellings = Map<Text, Text>()
-  each_row<AspirationRow>(text, (line, row) => {
+  each_row<AspirationRow>(text, optional: ["position"], (line, row) => {
     invariant every each in schedule { spellings.get(spelling_key(each.reagent)) == each.reagent }
 
     known = spellings.size
@@ -42,9 +43,10 @@ pub fn parse_schedule(text: Str) -> ScheduleFile {
       fail BadRow { line, problem: spelled_twice(row.reagent, first) }
     }
 
-    if spellings.size > known {
+    position = name_in(row.position)
+    if spellings.size > known or position is not none {
       origin = Origin { file: :schedule, line }
-      mentions.push(Mention { origin, reagent: row.reagent, position: none })
+      mentions.push(Mention { origin, reagent: row.reagent, position })
     }
 
     schedule.push(Aspiration {

@@ -252,11 +252,16 @@ test "a cell with nothing to see in it fixes nothing" {
   blank = each("", " \t", "\"\"", "\u{a0}", "\u{200b}", "\"\n\"")
   expect said_by_deck("position,trough,reagent\nA1,Deep, Beads \nA2,Deep,{blank}\n")
     == ["2: Beads at A1"]
+  text = "reagent,volume_per_channel_nl,channels,position\na,1,1,{blank}\na,1,1, b1 \na,1,1,{blank}"
+  expect said(parse_schedule(text).mentions) == ["2: a at any", "{3 + blank.count("\n")}: a at b1"]
+  expect aspirations_in(text).size == 3
 }
 
 test "a column that fixes reagents is found however its heading is spelled" {
   (before, after) = each(("", ""), (" ", "\t"), ("", "\u{a0}"), ("\u{200b}", ""))
   expect said_by_deck("{before}Reagent{after},position,trough\nBeads,A1,Deep") == ["2: Beads at A1"]
+  text = "{before}POSITION{after},{schedule_header}A1,Beads,1,1"
+  expect said(parse_schedule(text).mentions) == ["2: Beads at A1"]
   expect said_by_deck("reagent,{before}Reagent{after},position,trough\n") fails BadRow {
     line: 1,
     problem: "two columns have the same name",

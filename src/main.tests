@@ -254,6 +254,59 @@ test "a deck can't fix a reagent twice, or respell one, even if it's unused" wit
   })
 }
 
+test "both files may say the same thing" with scenarios {
+  in_lab(() => {
+    schedule = "{positions_header}Beads,45000,96,a 1\nEthanol,400000,96,B1\n"
+    expect run_with(schedule, deck_fixing(["Beads", "", "", ""]))
+      == CommandResult { stdout: sheet_with(beads_at_a1_and_ethanol_at_b1) }
+  })
+}
+
+test "a fixed reagent that's a nanolitre too large for its trough isn't moved" with scenarios {
+  in_lab(() => {
+    expect run_with("{positions_header}Ethanol,23798000,1,A2\n", plain_deck).exit_code == 0
+    expect run_with("{positions_header}Ethanol,23798001,1,A2\n", plain_deck) == stopped(1, [
+      "\"Ethanol\" won't fit: the run draws 23,800,001 nL of it, and it's fixed at A2, whose "
+        + "trough only holds 23,800,000 nL above its dead volume",
+    ])
+  })
+}
+
+test "a mistake in the schedule's positions is reported before any lack of room" with scenarios {
+  (rows, deck, reason): (Str, Text, Str) = each(
+    (
+      "Beads,45000,96,A2\n",
+      deck_fixing(["Beads", "", "", ""]),
+      `line 2: "Beads" is fixed at both A2 and A1 (see deck.csv, line 2)`,
+    ),
+    (
+      "Beads,1,1,\nBeads,1,1,A2\nBeads,1,1,A2\nBeads,1,1,b2\n",
+      plain_deck,
+      `line 5: "Beads" is fixed at both B2 and A2 (see schedule.csv, line 3)`,
+    ),
+    (
+      "Beads,45000,96,A2\nElution,30000,96,a2\n",
+      plain_deck,
+      `line 3: "Elution" and "Beads" are both fixed at A2 (see schedule.csv, line 2)`,
+    ),
+    (
+      "Beads,45000,96,B1\n",
+      deck_fixing(["", "", "Unused", ""]),
+      `line 2: "Beads" and "Unused" are both fixed at B1 (see deck.csv, line 4)`,
+    ),
+    (
+      "Beads,45000,96,A01\n",
+      plain_deck,
+      `line 2: "Beads" can't be fixed at "A01": the deck has no such position`,
+    ),
+  )
+  too_large = each("", "Ethanol,4000000,96,\n", "Ethanol,9223372036854775807,96,\n")
+  in_lab(() => {
+    expect run_with("{positions_header}{rows}{too_large}", deck)
+      == stopped(2, ["schedule.csv, {reason}"])
+  })
+}
+
 type Reagent = water | beads | dye
 type Volume = Int where 0 <= it <= 1_500
 type Head = Int where 1 <= it <= 8
