@@ -18,7 +18,7 @@ fn Mention.contradicts(self, earlier: Origin, take problem: Text) -> Mistake {
 }
 
 // A reagent and its position, as the deck spells it, with the first row that says so.
-data Fix { origin: Origin, reagent: Text, position: Text }
+pub data Fix { origin: Origin, reagent: Text, position: Text }
 
 // Returns the deck with each reagent fixed wherever a mention puts it.
 pub fn with_fixes(deck: Deck, mentions: [Mention]) -> Deck {
@@ -53,4 +53,14 @@ pub fn with_fixes(deck: Deck, mentions: [Mention]) -> Deck {
   }
 
   deck.with_fixed(position => by_position.get(position)?.reagent)
+}
+
+// The deck's rows that fix a reagent which the schedule doesn't use. Each may be a typing slip.
+pub fn unused(in_deck: [Mention], in_schedule: [Mention]) -> List<Fix> {
+  var used = Set<Text>()
+  for mention in in_schedule { _ = used.add(mention.reagent) }
+  in_deck.filter_map(mention => {
+    if used.has(mention.reagent) { return none }
+    Fix { origin: mention.origin, reagent: mention.reagent, position: try mention.position }
+  })
 }

@@ -141,6 +141,12 @@ fn make_sheet(options: Options) -> Sheet {
     fail stop(:bad_input, reason)
   }
 
+  // This comes before any refusal, since such a slip may be what took the room.
+  for fix in fixing.unused(layout.mentions, steps.mentions) {
+    place = options.locate(fix.origin)
+    say("{place}: \"{fix.reagent}\" is fixed at {fix.position}, but the schedule doesn't use it")
+  }
+
   stations = plan.set_up(steps.aspirations, deck, options.overage_nl) catch e {
     reasons: List<Text> = match e {
       plan.NoRoom(no_room) => no_room.unplaced.map(demand => sheet.why_unplaced(demand, deck))

@@ -230,9 +230,28 @@ test "reagents go where the schedule says, and each still has one fill" with sce
   })
 }
 
+test "a reagent that's fixed but unused keeps its trough empty, with a warning" with scenarios {
+  in_lab(() => {
+    schedule = "{positions_header}Beads,236000,100,B2\nElution,30000,96,\n"
+    instructions = """
+      Position  Reagent  Trough        Fill (nL)  Fill (mL)  Capacity (mL)
+      A1        Elution  Deep          7,072,000   7.072000     100.000000
+      B2        Beads    Low profile  25,000,000  25.000000      25.000000
+
+      Leave empty: A2, B1
+      """
+    expect run_with(schedule, deck_fixing(["", "Enzyme", "", "Beads"])) == CommandResult {
+      stdout: sheet_with(instructions),
+      stderr: "deck-sheet: deck.csv, line 3: \"Enzyme\" is fixed at A2, "
+        + "but the schedule doesn't use it\n",
+    }
+  })
+}
+
 test "a reagent can't have a trough that's fixed for another" with scenarios {
   in_lab(() => {
     expect run_with(beads_and_ethanol, deck_fixing(["Beads", "", "Wash", ""])) == stopped(1, [
+      "deck.csv, line 4: \"Wash\" is fixed at B1, but the schedule doesn't use it",
       "\"Ethanol\" won't fit: the run draws 38,592,000 nL of it, and every trough that's large "
         + "enough is fixed or needed for another reagent",
     ])
@@ -491,6 +510,11 @@ test "whatever the files fix, a sheet keeps to it, and there's a sheet if one ca
       expect result.exit_code == 0
       expect_deck_is_ready(result.stdout, taken, shapes)
       expect_fixes_are_kept(result.stdout, fixes)
+      unused = fixes.filter(fix => not taken.has(fix.reagent.name))
+      expect result.stderr.count("\n") == unused.size
+      for fix in unused {
+        expect result.stderr.contains("\"{fix.reagent.name}\" is fixed at P{fix.at},")
+      }
     } else {
       expect result.exit_code == 1 and result.stdout == ""
       expect_refusal_is_right(result.stderr, needs, shapes, fixes)
