@@ -9,7 +9,6 @@ import ./inputs
 import ./plan
 import ./roster
 import ./rows { BadRow }
-import ./schedule { TooMuchToCount }
 import ./sheet { Sheet }
 import ./units { Nanolitres }
 
@@ -147,13 +146,8 @@ fn make_sheet(options: Options) -> Sheet {
     say("{place}: \"{fix.reagent}\" is fixed at {fix.position}, but the schedule doesn't use it")
   }
 
-  stations = plan.set_up(steps.aspirations, deck, options.overage_nl) catch e {
-    reasons: List<Text> = match e {
-      plan.NoRoom(no_room) => no_room.unplaced.map(demand => sheet.why_unplaced(demand, deck))
-      TooMuchToCount(too_much) => [sheet.why_uncounted(too_much.reagent)]
-    }
-
-    fail Stop { outcome: :refused, reasons }
+  stations = plan.set_up(steps.aspirations, deck, options.overage_nl) catch refusal {
+    fail Stop { outcome: :refused, reasons: sheet.why_refused(refusal, deck) }
   }
 
   Sheet.new(printf.replace_control_chars("{options.schedule.path()}"), stations, options.overage_nl)

@@ -291,6 +291,25 @@ test "a fixed reagent that's a nanolitre too large for its trough isn't moved" w
   })
 }
 
+test "a total that's too large to count hides no other reagent, if any is fixed" with scenarios {
+  in_lab(() => {
+    most = Int.max_value()
+    rows = "a,1,1,\nb,{most},1,B2\na,{most},1,\nc,23798001,1,A2\nd,95998001,1,\ne,1,1,\n"
+    too_much = "won't fit: the run draws more than 9,223,372,036,854,775,807 nL of it"
+    too_small = "whose trough only holds 23,800,000 nL above its dead volume"
+    expect run_with("{positions_header}{rows}", plain_deck) == stopped(1, [
+      "\"b\" {too_much}, and it's fixed at B2, {too_small}",
+      "\"a\" {too_much}",
+      "\"d\" won't fit: the run draws 96,000,001 nL of it, and no trough holds more than "
+        + "96,000,000 nL above its dead volume",
+      "\"c\" won't fit: the run draws 23,800,001 nL of it, and it's fixed at A2, {too_small}",
+    ])
+
+    expect run_with("{schedule_header}a,1,1\nb,{most},1\na,{most},1\nd,95998001,1\n", plain_deck)
+      == stopped(1, ["\"b\" {too_much}"])
+  })
+}
+
 test "a mistake in the schedule's positions is reported before any lack of room" with scenarios {
   (rows, deck, reason): (Str, Text, Str) = each(
     (

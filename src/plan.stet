@@ -2,7 +2,7 @@
 part crowding
 
 import ./deck { Deck, Slot }
-import ./schedule { Aspiration, TooMuchToCount, drawn, drawn_so_far, draws_from, totals }
+import ./schedule { Aspiration, drawn, drawn_so_far, draws_from, totals }
 import ./units { Nanolitres }
 
 pub data Pour { reagent: Text, fill: Nanolitres }
@@ -13,8 +13,9 @@ pub data Station { slot: Slot, pour: Pour? }
 // What a run draws of one reagent, overage included.
 pub data Demand { reagent: Text, volume: Nanolitres }
 
-// The reagents that were left without a trough, largest first.
-pub data NoRoom { unplaced: List<Demand> }
+// The reagents that were left without a trough, largest first, and those whose totals are too
+// large to count.
+pub data NoRoom { unplaced: List<Demand>, uncounted: List<Text> = [] }
 
 pub spec fn Station.holds(self, reagent: Str) -> Bool {
   @pour is some(pour) and pour.reagent == reagent
@@ -81,7 +82,7 @@ fn largest_first(by_reagent: Map<Text, Nanolitres>) -> List<Demand> {
 // no choice of trough can leave out a reagent that another choice would have made room for.
 fn place(demands: [Demand], deck: Deck) -> List<Station> {
   proved require demands.all_distinct(demand => demand.reagent) and is_largest_first(demands)
-  claim if fails NoRoom { unplaced } {
+  claim if fails NoRoom { unplaced, .. } {
     unplaced.size > 0
       and every each in unplaced { demands.has(each) and is_crowded(demands, deck, each.volume) }
   }
@@ -141,9 +142,12 @@ pub fn set_up(schedule: [Aspiration], deck: Deck, overage: Nanolitres) -> List<S
 
   // A refusal names reagents of the schedule. However the deck is set out, it has no room for one
   // of those together with all the reagents that draw as much or more.
-  claim if fails TooMuchToCount { reagent } { drawn(schedule, reagent, overage) > Int.max_value() }
-  claim if fails NoRoom { unplaced } {
-    unplaced.size > 0 and every named in unplaced {
+  claim if fails NoRoom { uncounted, .. } {
+    every reagent in uncounted { drawn(schedule, reagent, overage) > Int.max_value() }
+  }
+
+  claim if fails NoRoom { unplaced, uncounted } {
+    unplaced.size + uncounted.size > 0 and every named in unplaced {
       draws_from(schedule, named.reagent)
         and named.volume == drawn(schedule, named.reagent, overage)
         and every layout: List<Text> {
@@ -152,9 +156,12 @@ pub fn set_up(schedule: [Aspiration], deck: Deck, overage: Nanolitres) -> List<S
     }
   }
 
-  by_reagent = totals(schedule, overage)
-  prove every each in schedule { by_reagent.has(each.reagent) }
-  demands = largest_first(by_reagent)
+  run = totals(schedule, overage)
+  prove every each in schedule {
+    run.counted.has(each.reagent) or run.uncounted.has(each.reagent)
+  }
+
+  demands = largest_first(run.counted)
 
   // This turns the count by which `place` refuses into a fact about every layout.
   prove every named in demands {
@@ -167,7 +174,10 @@ pub fn set_up(schedule: [Aspiration], deck: Deck, overage: Nanolitres) -> List<S
     crowding_leaves_one_out(demands, deck, named.volume, layout)
   }
 
-  place(demands, deck)
+  uncounted = run.uncounted.keys()
+  stations = place(demands, deck) catch refusal { fail NoRoom { ..refusal, uncounted } }
+  if not uncounted.is_empty() { fail NoRoom { unplaced: [], uncounted } }
+  stations
 }
 
 // The harm that a fill has to prevent: at whatever point the run has reached, every channel of the

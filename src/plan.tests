@@ -35,6 +35,7 @@ test "a trough may be filled to its capacity, and not a nanolitre more" {
   expect pours([draw("a", 10, 8)], [(100, 12)], 1) == "a=100"
   expect pours([draw("a", 10, 8)], [(100, 13)], 1) fails NoRoom {
     unplaced: [Demand { reagent: "a", volume: 88 }],
+    uncounted: [],
   }
 }
 
@@ -54,6 +55,7 @@ test "the trough that wastes least is used, and ties go by the order of the file
 test "a reagent is never split between troughs" {
   expect pours([draw("a", 150)], [(100, 0), (100, 0)]) fails NoRoom {
     unplaced: [Demand { reagent: "a", volume: 150 }],
+    uncounted: [],
   }
 }
 
@@ -62,12 +64,15 @@ test "every reagent that's left without a trough is named" {
   expect pours(
     [draw("b", 60), draw("a", 70), draw("huge", 900), draw("c", 1)],
     [(100, 0), (9, 0)],
-  ) fails NoRoom { unplaced }
+  ) fails NoRoom { unplaced, uncounted: [] }
 }
 
 test "an empty schedule pours nothing, and an empty deck holds nothing" {
   expect pours([], [(100, 0)]) == "-"
-  expect pours([draw("a", 0)], []) fails NoRoom { unplaced: [Demand { reagent: "a", volume: 0 }] }
+  expect pours([draw("a", 0)], []) fails NoRoom {
+    unplaced: [Demand { reagent: "a", volume: 0 }],
+    uncounted: [],
+  }
 }
 
 test "a fixed reagent keeps its trough, even if another would waste less" {
@@ -79,7 +84,7 @@ test "a fixed reagent is never moved, and its trough goes to no other" {
   unplaced = [Demand { reagent: "a", volume: 50 }, Demand { reagent: "c", volume: 1 }]
   expect pours([draw("a", 50), draw("b", 2), draw("c", 1)], [(100, 0), (49, 0)], fixed: [
     (1, "a"),
-  ]) fails NoRoom { unplaced }
+  ]) fails NoRoom { unplaced, uncounted: [] }
 }
 
 test "a trough that's fixed for a reagent that isn't used stays empty" {
@@ -134,7 +139,7 @@ test "a fixed reagent leaves the others as they'd be on a deck without its troug
   beside = pours(schedule + [draw("x", fixed_volume)], [(12, 0)] + troughs, fixed: [
     (0, "x"),
   ]) catch NoRoom(refusal) {
-    expect pours(schedule, troughs) fails NoRoom { unplaced: refusal.unplaced }
+    expect pours(schedule, troughs) fails NoRoom { unplaced: refusal.unplaced, uncounted: [] }
     return
   }
 

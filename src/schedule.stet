@@ -6,8 +6,11 @@ pub type Channels = Int where it >= 1, "must be 1 or more"
 // One draw from a reagent's trough, on all of `channels` at once.
 pub data Aspiration { reagent: Text, volume_per_channel: Nanolitres, channels: Channels }
 
-// The reagent's total is too large for an Int, so it's more than any trough's capacity.
-pub data TooMuchToCount { reagent: Text }
+// What a run draws of each reagent, overage included.
+pub data Totals {
+  counted: Map<Text, Nanolitres>,  // in order of first use
+  uncounted: Set<Text>,            // too much for an Int, so more than any trough's capacity
+}
 
 // The sum of the reagent's aspirations, plus the overage for every channel of each.
 pub spec fn drawn(schedule: [Aspiration], reagent: Str, overage: Int) -> Int {
@@ -27,26 +30,25 @@ fn Aspiration.added_to(self, total: Nanolitres, overage: Nanolitres) -> Nanolitr
   total.checked_add(try per_channel.checked_mul(@channels))
 }
 
-// Returns what the run draws of each reagent, overage included, in order of first use.
-pub fn totals(schedule: [Aspiration], overage: Nanolitres) -> Map<Text, Nanolitres> {
-  claim if succeeds {
-    every reagent: Text { result.has(reagent) == draws_from(schedule, reagent) }
+pub fn totals(schedule: [Aspiration], overage: Nanolitres) -> Totals {
+  claim every reagent: Text {
+    (result.counted.has(reagent) or result.uncounted.has(reagent)) == draws_from(schedule, reagent)
   }
 
-  claim if succeeds {
-    every reagent, total in result { total == drawn(schedule, reagent, overage) }
-  }
+  claim every reagent, total in result.counted { total == drawn(schedule, reagent, overage) }
+  claim every reagent in result.uncounted { drawn(schedule, reagent, overage) > Int.max_value() }
 
-  claim if fails TooMuchToCount { reagent } { drawn(schedule, reagent, overage) > Int.max_value() }
-
-  var by_reagent = Map<Text, Nanolitres>()
+  var counted = Map<Text, Nanolitres>(), uncounted = Set<Text>()
   for aspiration in schedule {
     reagent = aspiration.reagent
-    by_reagent[reagent] = aspiration.added_to(by_reagent.get(reagent) else 0, overage)
-      else fail TooMuchToCount { reagent }
+    match aspiration.added_to(counted.get(reagent) else 0, overage) {
+      some(total) => counted[reagent] = total
+      none => _ = uncounted.add(reagent)
+    }
   }
 
-  by_reagent
+  counted.retain((reagent, _) => not uncounted.has(reagent))
+  Totals { counted, uncounted }
 }
 
 // What's drawn before a step, and in it, is no more than what the whole run draws.

@@ -1,7 +1,7 @@
 // The words that people read: the setup sheet, and why a schedule was refused.
 import unicode
-import ./deck { Deck }
-import ./plan { Demand, Station, set_up }
+import ./deck { Deck, Slot }
+import ./plan { Demand, NoRoom, Station, set_up }
 import ./schedule { Aspiration, drawn }
 import ./units { Nanolitres, in_millilitres }
 
@@ -107,13 +107,25 @@ pub proof fn gives_every_reagent(
   }
 }
 
-// Says why a reagent was left without a trough.
-pub fn why_unplaced(demand: Demand, deck: Deck) -> Text {
-  lead = "\"{demand.reagent}\" won't fit: the run draws {demand.volume.with_commas()} nL of it"
-  if deck.home_of(demand.reagent) is some(home) {
-    return "{lead}, and it's fixed at {home.position}, whose trough only holds "
-      + "{home.trough.usable().with_commas()} nL above its dead volume"
+// Says why each reagent was left without a trough.
+pub fn why_refused(refusal: NoRoom, deck: Deck) -> List<Text> {
+  // Files that fix nothing keep the answer that they've always had, which stops at this reagent.
+  if refusal.uncounted.first() is some(first) and deck.slots.all(slot => slot.fixed is none) {
+    return [why_uncounted(first, deck)]
   }
+
+  refusal.uncounted.map(reagent => why_uncounted(reagent, deck))
+    + refusal.unplaced.map(demand => why_unplaced(demand, deck))
+}
+
+fn why_too_small(home: Slot) -> Text {
+  "it's fixed at {home.position}, whose trough only holds "
+    + "{home.trough.usable().with_commas()} nL above its dead volume"
+}
+
+fn why_unplaced(demand: Demand, deck: Deck) -> Text {
+  lead = "\"{demand.reagent}\" won't fit: the run draws {demand.volume.with_commas()} nL of it"
+  if deck.home_of(demand.reagent) is some(home) { return "{lead}, and {why_too_small(home)}" }
 
   most = deck.slots.map(slot => slot.trough.usable()).max()
     else return "{lead}, and the deck has no troughs"
@@ -129,6 +141,7 @@ pub fn why_unplaced(demand: Demand, deck: Deck) -> Text {
   }
 }
 
-pub fn why_uncounted(reagent: Str) -> Text {
-  "\"{reagent}\" won't fit: the run draws more than {Int.max_value().with_commas()} nL of it"
+fn why_uncounted(reagent: Str, deck: Deck) -> Text {
+  lead = "\"{reagent}\" won't fit: the run draws more than {Int.max_value().with_commas()} nL of it"
+  if deck.home_of(reagent) is some(home) { "{lead}, and {why_too_small(home)}" } else { lead }
 }

@@ -1,4 +1,4 @@
-import ./deck { Slot, Trough }
+import ./deck { Trough }
 import ./plan { Pour }
 
 fn station(position: Str, take pour: Pour?) -> Station {
