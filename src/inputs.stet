@@ -16,7 +16,7 @@ data AspirationRow is csv.Csv {
 data TroughRow is csv.Csv { trough: Name, capacity_nl: Nanolitres, dead_volume_nl: Nanolitres }
 data SlotRow is csv.Csv { position: Name, trough: Name, reagent: NameOrBlank = "" }
 
-// `mentions` has each reagent's first row, and each row that gives a position.
+// `mentions` has each reagent's first row, and the first that gives it each position.
 pub data ScheduleFile { aspirations: List<Aspiration>, mentions: List<Mention> }
 
 // Nothing is fixed in `deck` yet. `mentions` has each row that gives a reagent.
@@ -34,6 +34,7 @@ pub fn parse_schedule(text: Str) -> ScheduleFile {
   }
 
   var schedule = List<Aspiration>(), mentions = List<Mention>(), spellings = Map<Text, Text>()
+  var said = Set<(Text, Text)>()
   each_row<AspirationRow>(text, optional: ["position"], (line, row) => {
     invariant every each in schedule { spellings.get(spelling_key(each.reagent)) == each.reagent }
 
@@ -44,7 +45,13 @@ pub fn parse_schedule(text: Str) -> ScheduleFile {
     }
 
     position = name_in(row.position)
-    if spellings.size > known or position is not none {
+    is_new = if position is some(typed) {
+      said.add((row.reagent, typed))
+    } else {
+      spellings.size > known
+    }
+
+    if is_new {
       origin = Origin { file: :schedule, line }
       mentions.push(Mention { origin, reagent: row.reagent, position })
     }

@@ -274,3 +274,11 @@ test "a cell that fixes a reagent can't hold a control character" {
     problem: "reagent must be blank or a name, with no control characters",
   }
 }
+
+test "whatever its character, a cell is blank just if it has no spelling to compare" {
+  for code in 0..=0x10ffff {
+    c = Char.of(u32(code)) else continue
+    cell = NameOrBlank.of("{c}") else continue
+    expect (name_in(cell) is none) == spelling_key(cell).is_empty()
+  }
+}

@@ -92,6 +92,7 @@ fn place(demands: [Demand], deck: Deck) -> List<Station> {
     every demand in demands { result.count(station => station.holds(demand.reagent)) == 1 }
   }
 
+  fixed_reagents = Set.of(deck.slots.filter_map(slot => slot.fixed))
   var stations = deck.slots.map(slot => Station { slot, pour: none }), unplaced = List<Demand>()
   for done, demand in demands {
     invariant follows_deck(stations, deck) and pours_meet(stations, demands[..done])
@@ -100,7 +101,7 @@ fn place(demands: [Demand], deck: Deck) -> List<Station> {
       every each in demands[..done] { stations.count(station => station.holds(each.reagent)) == 1 }
     }
 
-    is_fixed = deck.home_of(demand.reagent) is not none
+    is_fixed = fixed_reagents.has(demand.reagent)
     if best_station(stations, demand, is_fixed) is some(at) {
       fill = demand.volume + stations[at].slot.trough.dead_volume
       stations[at].pour = Pour { reagent: demand.reagent, fill }

@@ -8,17 +8,20 @@ pub data BadRow { line: Int, problem: Text }
 // A name goes on the sheet as it's written, so it has to be visible and can't break a line.
 pub type Name = Text where is_name(it), "must be a name, with no control characters"
 
+fn is_visible(c: Char) -> Bool { not c.is_space() and not unicode.is_default_ignorable(c) }
+
+fn looks_blank(text: Str) -> Bool { not text.chars.any(is_visible) }
+
 fn is_name(text: Str) -> Bool {
-  not spelling_key(text).is_empty() and not text.char_list().any(c => c.is_unsafe_to_print())
+  not looks_blank(text) and not text.char_list().any(c => c.is_unsafe_to_print())
 }
 
-// A cell that may be left blank. It counts as blank if there's nothing in it to see.
+// A cell that may be left blank.
 pub type NameOrBlank = Text
-  where spelling_key(it).is_empty() or is_name(it),
-    "must be blank or a name, with no control characters"
+  where looks_blank(it) or is_name(it), "must be blank or a name, with no control characters"
 
 pub fn name_in(cell: NameOrBlank) -> Text? {
-  if spelling_key(cell).is_empty() { none } else { cell }
+  if looks_blank(cell) { none } else { cell }
 }
 
 // Names have the same key if they differ only in case, spacing, invisible characters, or how an
@@ -26,7 +29,7 @@ pub fn name_in(cell: NameOrBlank) -> Text? {
 pub fn spelling_key(name: Str) -> Text {
   var visible = ""
   for c in name.chars {
-    if not c.is_space() and not unicode.is_default_ignorable(c) { visible.push_char(c) }
+    if is_visible(c) { visible.push_char(c) }
   }
 
   unicode.name_key(visible)

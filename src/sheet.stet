@@ -127,7 +127,7 @@ fn why_unplaced(demand: Demand, deck: Deck) -> Text {
   lead = "\"{demand.reagent}\" won't fit: the run draws {demand.volume.with_commas()} nL of it"
   if deck.home_of(demand.reagent) is some(home) { return "{lead}, and {why_too_small(home)}" }
 
-  most = deck.slots.map(slot => slot.trough.usable()).max()
+  most = deck.slots.max_by(slot => slot.trough.usable())?.trough.usable()
     else return "{lead}, and the deck has no troughs"
   if most < demand.volume {
     "{lead}, and no trough holds more than {most.with_commas()} nL above its dead volume"
