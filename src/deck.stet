@@ -34,3 +34,12 @@ pub fn Deck.with_fixed(self, reagent_at: fn(Str) -> Text?) -> Deck {
 pub fn Deck.home_of(self, reagent: Str) -> read Slot? {
   @slots.first_where(slot => slot.fixed == reagent)
 }
+
+pub spec fn Deck.fixes(self, reagent: Str) -> Bool {
+  any slot in @slots { slot.fixed == reagent }
+}
+
+// Putting the reagent there neither moves it from a fixed position nor takes another's.
+pub spec fn Deck.allows(self, slot: Slot, reagent: Str) -> Bool {
+  slot.fixed == reagent or (slot.fixed is none and not @fixes(reagent))
+}

@@ -31,6 +31,12 @@ spec fn follows_deck(stations: [Station], deck: Deck) -> Bool {
   stations.size == deck.slots.size and every at, each in stations { each.slot == deck.slots[at] }
 }
 
+spec fn keeps_fixes(stations: [Station], deck: Deck) -> Bool {
+  every station in stations {
+    if station.pour is some(pour) { deck.allows(station.slot, pour.reagent) }
+  }
+}
+
 // Each pour is what one of the demands needs in that trough, and fits there.
 spec fn pours_meet(stations: [Station], demands: [Demand]) -> Bool {
   every station in stations {
@@ -83,11 +89,18 @@ fn largest_first(by_reagent: Map<Text, Nanolitres>) -> List<Demand> {
 fn place(demands: [Demand], deck: Deck) -> List<Station> {
   proved require demands.all_distinct(demand => demand.reagent) and is_largest_first(demands)
   claim if fails NoRoom { unplaced, .. } {
-    unplaced.size > 0
-      and every each in unplaced { demands.has(each) and is_crowded(demands, deck, each.volume) }
+    unplaced.size > 0 and every each in unplaced {
+      demands.has(each)
+        and if deck.fixes(each.reagent) {
+          outgrows_home(each, deck)
+        } else {
+          is_crowded(demands, deck, each.volume)
+        }
+    }
   }
 
   claim if succeeds { follows_deck(result, deck) and pours_meet(result, demands) }
+  claim if succeeds { keeps_fixes(result, deck) }
   claim if succeeds {
     every demand in demands { result.count(station => station.holds(demand.reagent)) == 1 }
   }
@@ -96,21 +109,32 @@ fn place(demands: [Demand], deck: Deck) -> List<Station> {
   var stations = deck.slots.map(slot => Station { slot, pour: none }), unplaced = List<Demand>()
   for done, demand in demands {
     invariant follows_deck(stations, deck) and pours_meet(stations, demands[..done])
-    invariant stations.count(station => station.pour is not none) <= done
+    invariant keeps_fixes(stations, deck)
+    invariant stations.count(station => station.slot.fixed is none and station.pour is not none)
+      <= demands[..done].count(each => not deck.fixes(each.reagent))
     invariant if unplaced.is_empty() {
       every each in demands[..done] { stations.count(station => station.holds(each.reagent)) == 1 }
     }
 
     is_fixed = fixed_reagents.has(demand.reagent)
+    prove is_fixed == deck.fixes(demand.reagent)
     if best_station(stations, demand, is_fixed) is some(at) {
       fill = demand.volume + stations[at].slot.trough.dead_volume
       stations[at].pour = Pour { reagent: demand.reagent, fill }
     } else {
-      // Every trough that's large enough is taken, each by an earlier demand that's no smaller.
-      // With this one, those demands outnumber the troughs.
-      prove deck.slots.count(slot => demand.volume <= slot.trough.usable())
-        <= stations.count(station => station.pour is not none)
-      prove demands.count(each => demand.volume <= each.volume) > done
+      // Unless it's fixed, every free trough that's large enough is taken, each by an earlier
+      // demand that's no smaller. With this one, those demands outnumber the troughs.
+      prove if is_fixed { outgrows_home(demand, deck) }
+      prove if not is_fixed {
+        deck.slots.count(slot => can_supply(slot, demand.volume))
+          <= stations.count(station => station.slot.fixed is none and station.pour is not none)
+      }
+
+      prove if not is_fixed {
+        demands.count(each => competes(each, deck, demand.volume))
+          > demands[..done].count(each => not deck.fixes(each.reagent))
+      }
+
       unplaced.push(demand)
     }
   }
@@ -141,8 +165,12 @@ pub fn set_up(schedule: [Aspiration], deck: Deck, overage: Nanolitres) -> List<S
     every each in schedule { result.count(station => station.holds(each.reagent)) == 1 }
   }
 
-  // A refusal names reagents of the schedule. However the deck is set out, it has no room for one
-  // of those together with all the reagents that draw as much or more.
+  // A fixed reagent is nowhere else, and no other has its position.
+  claim if succeeds { keeps_fixes(result, deck) }
+
+  // A refusal names reagents of the schedule. One that's fixed is too much for its own trough. Any
+  // other has no room, however the rest of the deck is set out, together with all the reagents that
+  // aren't fixed and draw as much or more.
   claim if fails NoRoom { uncounted, .. } {
     every reagent in uncounted { drawn(schedule, reagent, overage) > Int.max_value() }
   }
@@ -151,8 +179,12 @@ pub fn set_up(schedule: [Aspiration], deck: Deck, overage: Nanolitres) -> List<S
     unplaced.size + uncounted.size > 0 and every named in unplaced {
       draws_from(schedule, named.reagent)
         and named.volume == drawn(schedule, named.reagent, overage)
-        and every layout: List<Text> {
-          leaves_one_out(layout, schedule, deck, overage, named.volume)
+        and if deck.fixes(named.reagent) {
+          outgrows_home(named, deck)
+        } else {
+          every layout: List<Text> {
+            leaves_one_out(layout, schedule, deck, overage, named.volume)
+          }
         }
     }
   }

@@ -39,7 +39,18 @@ pub fn totals(schedule: [Aspiration], overage: Nanolitres) -> Totals {
   claim every reagent in result.uncounted { drawn(schedule, reagent, overage) > Int.max_value() }
 
   var counted = Map<Text, Nanolitres>(), uncounted = Set<Text>()
-  for aspiration in schedule {
+  for done, aspiration in schedule {
+    invariant every name: Text {
+      (counted.has(name) or uncounted.has(name)) == draws_from(schedule[..done], name)
+    }
+
+    invariant every name in uncounted { drawn(schedule[..done], name, overage) > Int.max_value() }
+    invariant every name: Text {
+      if not uncounted.has(name) {
+        (counted.get(name) else 0) == drawn(schedule[..done], name, overage)
+      }
+    }
+
     reagent = aspiration.reagent
     match aspiration.added_to(counted.get(reagent) else 0, overage) {
       some(total) => counted[reagent] = total
