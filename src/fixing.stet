@@ -1,5 +1,5 @@
 // Fixes reagents at the positions that the deck and the schedule give them.
-import ./deck { Deck }
+import ./deck { Deck, Slot }
 import ./rows { spelled_twice, spelling_key }
 
 pub type Source = deck | schedule
@@ -20,12 +20,101 @@ fn Mention.contradicts(self, earlier: Origin, take problem: Text) -> Mistake {
 // A reagent and its position, as the deck spells it, with the first row that says so.
 pub data Fix { origin: Origin, reagent: Text, position: Text }
 
+pub spec fn Mention.points_to(self, slot: Slot) -> Bool {
+  @position is some(typed) and spelling_key(typed) == spelling_key(slot.position)
+}
+
+spec fn Mention.is_off(self, deck: Deck) -> Bool {
+  @position is not none and not any slot in deck.slots { @points_to(slot) }
+}
+
+// The two spell one reagent in two ways, give one reagent two positions, or give one position two
+// reagents.
+spec fn clash(a: Mention, b: Mention) -> Bool {
+  (spelling_key(a.reagent) == spelling_key(b.reagent) and a.reagent != b.reagent)
+    or (a.position is some(here)
+      and b.position is some(there)
+      and (a.reagent == b.reagent) != (spelling_key(here) == spelling_key(there)))
+}
+
+// `positions` has the deck's spelling of each position, by its key.
+spec fn was_said(
+  mentions: [Mention],
+  reagent: Str,
+  position: Str,
+  positions: Map<Text, Text>,
+) -> Bool {
+  any each in mentions {
+    each.reagent == reagent
+      and each.position is some(typed)
+      and positions.get(spelling_key(typed)) == position
+  }
+}
+
 // Returns the deck with each reagent fixed wherever a mention puts it.
 pub fn with_fixes(deck: Deck, mentions: [Mention]) -> Deck {
+  proved require deck.slots.all_distinct(slot => spelling_key(slot.position))
+
+  // Every mistake is refused, and nothing else is.
+  claim fails == any a in mentions {
+    a.is_off(deck) or any b in mentions { clash(a, b) }
+  }
+
+  // The positions and troughs stay, and what's fixed is just what the mentions say.
+  claim if succeeds {
+    result.slots.size == deck.slots.size and every at, slot in result.slots {
+      slot.position == deck.slots[at].position and slot.trough == deck.slots[at].trough
+    }
+  }
+
+  claim if succeeds {
+    every slot in result.slots {
+      every each in mentions {
+        if each.points_to(slot) { slot.fixed == each.reagent }
+      }
+    }
+  }
+
+  claim if succeeds {
+    every slot in result.slots {
+      slot.fixed is none
+        or any each in mentions { slot.fixed == each.reagent and each.points_to(slot) }
+    }
+  }
+
   positions = Map.of(deck.slots, slot => (spelling_key(slot.position), slot.position))
+  prove every slot in deck.slots { positions.get(spelling_key(slot.position)) == slot.position }
+  prove every key, position in positions {
+    key == spelling_key(position) and any slot in deck.slots { slot.position == position }
+  }
+
   var spellings = Map<Text, Mention>()
   var by_reagent = Map<Text, Fix>(), by_position = Map<Text, Fix>()
-  for mention in mentions {
+  for done, mention in mentions {
+    invariant every each in mentions[..done] {
+      spellings.get(spelling_key(each.reagent))?.reagent == each.reagent
+    }
+
+    invariant every key, each in spellings {
+      mentions[..done].has(each) and key == spelling_key(each.reagent)
+    }
+
+    invariant every each in mentions[..done] {
+      if each.position is some(typed) {
+        positions.get(spelling_key(typed)) is some(position)
+          and by_reagent.get(each.reagent)?.position == position
+          and by_position.get(position)?.reagent == each.reagent
+      }
+    }
+
+    invariant every name, fix in by_reagent {
+      was_said(mentions[..done], name, fix.position, positions)
+    }
+
+    invariant every place, fix in by_position {
+      was_said(mentions[..done], fix.reagent, place, positions)
+    }
+
     reagent = mention.reagent
     first = spellings.get_or_insert(spelling_key(reagent), mention)
     if first.reagent != reagent {

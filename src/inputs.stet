@@ -33,10 +33,24 @@ pub fn parse_schedule(text: Str) -> ScheduleFile {
     }
   }
 
+  // So a check of the mentions' spellings covers every aspiration's.
+  claim if succeeds {
+    every each in result.aspirations {
+      any mention in result.mentions { mention.reagent == each.reagent }
+    }
+  }
+
   var schedule = List<Aspiration>(), mentions = List<Mention>(), spellings = Map<Text, Text>()
   var said = Set<(Text, Text)>()
   each_row<AspirationRow>(text, optional: ["position"], (line, row) => {
     invariant every each in schedule { spellings.get(spelling_key(each.reagent)) == each.reagent }
+    invariant every _, name in spellings {
+      any mention in mentions { mention.reagent == name }
+    }
+
+    invariant every pair in said {
+      any mention in mentions { mention.reagent == pair.0 }
+    }
 
     known = spellings.size
     first = spellings.get_or_insert(spelling_key(row.reagent), row.reagent)

@@ -1,7 +1,9 @@
 // The words that people read: the setup sheet, and why a schedule was refused.
 import unicode
 import ./deck { Deck, Slot }
+import ./fixing { Mention, with_fixes }
 import ./plan { Demand, NoRoom, Station, set_up }
+import ./rows { spelling_key }
 import ./schedule { Aspiration, drawn }
 import ./units { Nanolitres, in_millilitres }
 
@@ -103,6 +105,43 @@ pub proof fn gives_every_reagent(
     prove any station in stations { station.holds(reagent) }
     prove every station in stations {
       if station.pour is not none { not empty_positions(stations).has(station.slot.position) }
+    }
+  }
+}
+
+// The harm that fixing has to prevent: the robot draws from where a file says that a reagent is,
+// and the operator has poured it somewhere else, or poured another there.
+pub proof fn keeps_to_the_files(
+  schedule: [Aspiration],
+  bare: Deck,
+  mentions: [Mention],
+  overage: Nanolitres,
+  said: Mention,
+) {
+  require bare.slots.all_distinct(slot => spelling_key(slot.position)), mentions.has(said)
+  claim if said.position is some(position)
+      and with_fixes(bare, mentions) returns deck
+      and set_up(schedule, deck, overage) returns stations {
+    every row in pour_rows(stations) {
+      (spelling_key(row[0]) == spelling_key(position)) == (row[1] == said.reagent)
+    }
+  }
+
+  // The deck has the reagent fixed at that position alone, and the plan keeps to the deck.
+  if said.position is not none
+      and with_fixes(bare, mentions) returns deck
+      and set_up(schedule, deck, overage) returns stations {
+    prove any slot in deck.slots { said.points_to(slot) }
+    prove every slot in deck.slots { said.points_to(slot) == (slot.fixed == said.reagent) }
+    prove deck.fixes(said.reagent)
+    prove every station in stations {
+      if station.pour is some(pour) {
+        said.points_to(station.slot) == (pour.reagent == said.reagent)
+      }
+    }
+
+    prove every row in pour_rows(stations) {
+      any station in stations { shows(row, station) }
     }
   }
 }
