@@ -1,7 +1,7 @@
 # Deck Setup Sheet Mailer
 
 Turns a pipetting schedule into a deck setup sheet, and mails it to the operator on shift. It gives
-each reagent one trough, and works out how much to pour:
+each reagent one trough, keeping any positions that your files fix, and works out how much to pour:
 
     fill = sum over its aspirations of channels × (volume per channel + overage) + dead volume
 
@@ -40,10 +40,13 @@ The files are UTF-8 CSV with a header row, and volumes are whole nanolitres.
 
 | File | A row for each | Columns |
 |-|-|-|
-| schedule | aspiration | `reagent`, `volume_per_channel_nl`, `channels` |
-| `--deck` | position | `position`, `trough` |
+| schedule | aspiration | `reagent`, `volume_per_channel_nl`, `channels`, and optionally `position` |
+| `--deck` | position | `position`, `trough`, and optionally `reagent` |
 | `--troughs` | trough type | `trough`, `capacity_nl`, `dead_volume_nl` |
 | `--roster` | shift | `operator`, `email`, `start`, `end` (as in `2027-01-04T06:00:00+01:00`) |
+
+A schedule is read as it stands, and the command can't tell if it was cut short. A last `96` that's
+cut to `9`, or a row that's lost, gives a short fill with no warning.
 
 | Exit code | Meaning |
 |-|-|
@@ -53,18 +56,40 @@ The files are UTF-8 CSV with a header row, and volumes are whole nanolitres.
 | 3 | The sheet wasn't mailed: nobody is on shift, the relay didn't take it, or printing it failed. |
 | 4 | The relay never confirmed the mail, so the operator may or may not have it. |
 
+## Fixing a reagent's position
+
+If the robot's method draws a reagent from a set position, say so in the deck's `reagent` column,
+the schedule's `position` column, or both. One cell is enough, and a blank one says nothing. The
+schedule's `b1` is the deck's `B1`. The other reagents are placed among the positions that are left.
+A column with any other heading, such as `reagents`, is ignored and fixes nothing.
+
+- A fixed reagent is never moved. If its own trough can't hold its fill, it won't fit.
+- If the deck fixes a reagent that the schedule doesn't use, its trough is left empty, and a line on
+  standard error says so.
+- These are mistakes, in one file or across the two: a reagent at two positions, two reagents at one
+  position, a position that the deck doesn't have, and two spellings of one reagent. A mistake is
+  reported before any lack of room.
+
 ## What's proved
 
 The proofs start from what the CSV readers return, and end at what's handed to standard output and
 to the mail library. They don't show that a run can't crash.
+
+The fixed positions:
+
+- What's fixed is just what the rows that were read say. Those rows are refused if they hold one of
+  the four mistakes above, and otherwise they never are.
+- If a row says where a reagent goes, the sheet's table has that reagent nowhere else, and no other
+  reagent there. Finding the rows that say so is only tested.
 
 The plan, for every schedule, deck and overage:
 
 - Each fill is exactly the sum above, so no aspiration reaches into the dead volume.
 - No fill is more than its trough's capacity.
 - Every reagent in the schedule is at exactly one position, and no position holds two.
-- A schedule is refused for lack of room only if no layout could hold it. Each reagent that's named
-  can't be fitted along with all those that draw as much or more.
+- A schedule is refused for lack of room only if no layout that keeps the fixed positions could hold
+  it. A fixed reagent that's named is too much for its own trough. Any other can't be fitted along
+  with all those that aren't fixed and draw as much or more.
 - Spellings that count as one name are never read as two reagents or two positions. Which spellings
   those are is only tested. Others count as different even if they look alike, such as `A1` and
   `A01`, or a Latin and a Cyrillic A.
@@ -97,11 +122,12 @@ that fails stops the run with exit code 2.
 
 ## What's only tested
 
-- Turning the CSV files' text into aspirations, troughs, positions and shifts. That
+- Turning the CSV files' text into aspirations, troughs, positions, fixed reagents and shifts. That
   includes refusing a file in which a stray quote mark hides a row.
 - The sheet's title, headings and closing advice, and that it says nothing more. Generated runs'
   sheets are read back, and checked against a model that follows the run a channel at a time.
-- The messages, including the one that names a reagent that won't fit, and exit codes 1 to 4.
+- The messages and exit codes 1 to 4. That includes a refusal's reasons, that it names every reagent
+  that's left out, and the warning about a fixed reagent that isn't used.
 - That the chosen troughs waste the least dead volume, against a search of every layout.
 - Mailing, against a simulated relay and a real one on the loopback address. That covers refusals,
   lost replies, time limits, STARTTLS, the login, and how the HTML is escaped. Port 465 was only
