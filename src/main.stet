@@ -89,13 +89,13 @@ claim never uses network except [Mailer.send]
 // Set SMTP to the relay's HOST:PORT, MAIL_FROM to the sender's address, and if the relay needs a
 // login, SMTP_LOGIN to user:password@HOST.
 data Options {
-  schedule: cli.File,  // CSV of reagent, volume_per_channel_nl, channels, and optionally position
-  deck: cli.File,  // CSV of position, trough, and optionally reagent
-  troughs: cli.File,  // CSV of trough, capacity_nl, dead_volume_nl
+  schedule: cli.File,      // CSV of reagent, volume_per_channel_nl, channels, optional position
+  deck: cli.File,          // CSV of position, trough, optional reagent
+  troughs: cli.File,       // CSV of trough, capacity_nl, dead_volume_nl
   overage_nl: Nanolitres,  // the extra that each channel takes in each aspiration
-  roster: cli.File?,  // CSV of operator, email, start, end
-  no_mail: Bool,  // only print the sheet
-  no_tls: Bool,  // use a relay on this machine that has no TLS
+  roster: cli.File?,       // CSV of operator, email, start, end
+  no_mail: Bool,           // only print the sheet
+  no_tls: Bool,            // use a relay on this machine that has no TLS
 }
   where no_mail or roster is not none,
     "give --roster to mail the sheet, or --no-mail to only print it"

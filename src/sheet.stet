@@ -168,12 +168,14 @@ fn why_unplaced(demand: Demand, deck: Deck) -> Text {
 
   most = deck.slots.max_by(slot => slot.trough.usable())?.trough.usable()
     else return "{lead}, and the deck has no troughs"
+  is_kept_out = deck.slots.any(slot => {
+    slot.fixed is not none and demand.volume <= slot.trough.usable()
+  })
+
   if most < demand.volume {
     "{lead}, and no trough holds more than {most.with_commas()} nL above its dead volume"
-  } else if deck.slots.any(
-    slot => slot.fixed is not none and demand.volume <= slot.trough.usable()
-  ) {
-    // The reagent that's fixed there may not need it, or may not fit in it.
+  } else if is_kept_out {
+    // A fixed trough isn't always needed: its reagent may be unused, or too much for it.
     "{lead}, and every trough that's large enough is fixed or needed for another reagent"
   } else {
     "{lead}, and every trough that's large enough is needed for another reagent"
