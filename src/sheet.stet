@@ -162,19 +162,19 @@ fn why_too_small(home: Slot) -> Text {
     + "{home.trough.usable().with_commas()} nL above its dead volume"
 }
 
+fn would_fit_a_fixed_trough(demand: Demand, deck: Deck) -> Bool {
+  deck.slots.any(slot => slot.fixed is not none and demand.volume <= slot.trough.usable())
+}
+
 fn why_unplaced(demand: Demand, deck: Deck) -> Text {
   lead = "\"{demand.reagent}\" won't fit: the run draws {demand.volume.with_commas()} nL of it"
   if deck.home_of(demand.reagent) is some(home) { return "{lead}, and {why_too_small(home)}" }
 
   most = deck.slots.max_by(slot => slot.trough.usable())?.trough.usable()
     else return "{lead}, and the deck has no troughs"
-  is_kept_out = deck.slots.any(slot => {
-    slot.fixed is not none and demand.volume <= slot.trough.usable()
-  })
-
   if most < demand.volume {
     "{lead}, and no trough holds more than {most.with_commas()} nL above its dead volume"
-  } else if is_kept_out {
+  } else if would_fit_a_fixed_trough(demand, deck) {
     // A fixed trough isn't always needed: its reagent may be unused, or too much for it.
     "{lead}, and every trough that's large enough is fixed or needed for another reagent"
   } else {
