@@ -2,45 +2,57 @@
 
 ## Open questions about the spec
 
-- **Should every refusal name every reagent that won't fit?** It does, but for one case. If nothing
-  is fixed and a total passes 9,223,372,036,854,775,807 nL, only the first such reagent is named,
-  because the answers for files that fix nothing were to stay as they were.
+- **Does "the least fill that would be needed" count a trough that another reagent needs?** It does.
+  It's the least fill in any trough on the deck that's large enough, of an allowed type, and not
+  fixed for another reagent. So that much stock may still not be enough for a sheet.
 
 ## Rules that must always hold
 
-1. A trough never runs dry. Its fill covers every aspiration, the overage on every channel of each,
-   and its dead volume.
+1. A trough never runs dry. Its fill covers every aspiration, the reagent's own overage on every
+   channel of each, and its dead volume.
 2. I'm never told to pour more than a trough holds.
 3. Every reagent in the schedule is at exactly one position, and no position holds two reagents.
-4. A schedule is refused for lack of room only if no layout that keeps the fixed positions can hold
-   it, and then I'm told which reagents won't fit, with reasons that are true.
+4. A schedule is refused for lack of room or stock only if no layout keeps the capacities, the fixed
+   positions, the trough types and the stocks. Then I'm told every reagent that won't fit, with
+   reasons that are true.
 5. A refused schedule gets no sheet, printed or mailed.
 6. The sheet goes to the operator on shift and nobody else, and I'm never told that it was mailed
    when it wasn't.
 7. If either file says where a reagent goes, no sheet has that reagent anywhere else, or another
    reagent there.
+8. No sheet puts a reagent in a type of trough that it may not go in, or asks for more of it than I
+   have.
 
 ## Other rules
 
 - An aspiration's volume is for one channel, so 8 channels at 50,000 nL draw 400,000 nL before
   overage.
-- The overage is one number for the whole run. It's required, since a default could leave a trough
-  short.
+- `--overage-nl` is required, since a default could leave a trough short. It's for every reagent
+  that has no overage of its own in the reagent list.
 - A fill is the least that the run needs. It isn't rounded, and has no margin but the overage.
-- Of the reagents that aren't fixed, the one that draws most is placed first, in the free trough
-  with the least dead volume that holds it. Ties go by the order of the files. So changing a
-  schedule can move those reagents.
+- Reagents are taken in order of their draw, overage included: largest first, and then first used.
+- Of the layouts that work, the sheet has the one with the least total dead volume. For ties, each
+  reagent in order gets the least dead volume, and then the earliest deck row, that such a layout
+  still allows. So changing a schedule can move the reagents that aren't fixed.
 - A fixed position goes to no other reagent, even if its own doesn't fit there.
 - The warning about a fixed reagent that isn't used is also given when there's no room, since the
   slip may be the cause. It isn't in the sheet or the mail.
 - Only the first mistake is reported. If it's between two rows, the message gives both lines.
-- If there are too few troughs, the reagents that draw less are the ones named as not fitting.
+- A refusal names each reagent that can't be placed along with the earlier ones that weren't named.
+  Those whose totals are too large to count come first.
+- A refusal gives a fixed reagent's position. If the stock rules out a trough that would otherwise
+  do, it gives the stock, and the least fill that such a trough would need.
+- A mistake in the reagent list counts even if its reagent isn't used.
+- The warning about a reagent that isn't listed is given once, also when there's no room. It isn't
+  in the sheet or the mail.
+- A trough type whose name has a semicolon can't be named in the reagent list.
 - An aspiration of 0 nL still takes its overage, and its reagent still gets a trough.
 - A schedule with no aspirations gets a sheet that leaves every trough empty.
 - Columns may be in any order and any case. Other columns are ignored, and so are blank rows, and
   ordinary spaces and tabs around a cell.
 - The deck's `reagent` and the schedule's `position` are also found if the heading has other spacing
-  or invisible characters. A cell in them is blank if it has only spaces and invisible characters.
+  or invisible characters. A cell in them, or in the reagent list, is blank if it has only spaces
+  and invisible characters.
 - A file is refused if two of its columns have the same name, even ones that aren't used, or if a
   row that isn't blank has more or fewer cells than the header. Any number of headings may be empty.
 - A cell in quotes may have line breaks. But its row is refused if two of its lines have enough
