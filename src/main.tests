@@ -291,7 +291,7 @@ test "a fixed reagent that's a nanolitre too large for its trough isn't moved" w
   })
 }
 
-test "a total that's too large to count hides no other reagent, if any is fixed" with scenarios {
+test "a total that's too large to count hides no other reagent" with scenarios {
   in_lab(() => {
     most = Int.max_value()
     rows = "a,1,1,\nb,{most},1,B2\na,{most},1,\nc,23798001,1,A2\nd,95998001,1,\ne,1,1,\n"
@@ -306,7 +306,12 @@ test "a total that's too large to count hides no other reagent, if any is fixed"
     ])
 
     expect run_with("{schedule_header}a,1,1\nb,{most},1\na,{most},1\nd,95998001,1\n", plain_deck)
-      == stopped(1, ["\"b\" {too_much}"])
+      == stopped(1, [
+        "\"b\" {too_much}",
+        "\"a\" {too_much}",
+        "\"d\" won't fit: the run draws 96,000,001 nL of it, and no trough holds more than "
+          + "96,000,000 nL above its dead volume",
+      ])
   })
 }
 

@@ -148,11 +148,6 @@ pub proof fn keeps_to_the_files(
 
 // Says why each reagent was left without a trough.
 pub fn why_refused(refusal: NoRoom, deck: Deck) -> List<Text> {
-  // Files that fix nothing keep the answer that they've always had, which stops at this reagent.
-  if refusal.uncounted.first() is some(first) and deck.slots.all(slot => slot.fixed is none) {
-    return [why_uncounted(first, deck)]
-  }
-
   refusal.uncounted.map(reagent => why_uncounted(reagent, deck))
     + refusal.unplaced.map(demand => why_unplaced(demand, deck))
 }
