@@ -20,11 +20,11 @@ spec fn leaves_one_out(
   layout: [Text],
   schedule: [Aspiration],
   deck: Deck,
-  overage: Int,
+  needs: Needs,
   volume: Int,
 ) -> Bool {
   any each in schedule {
-    needed = drawn(schedule, each.reagent, overage)
+    needed = drawn(schedule, each.reagent, needs)
     not deck.fixes(each.reagent)
       and volume <= needed
       and not has_room(layout, deck, each.reagent, needed)

@@ -7,6 +7,7 @@ import ./delivery { Mailer }
 import ./fixing { Origin }
 import ./inputs
 import ./plan
+import ./reagents { Needs }
 import ./roster
 import ./rows { BadRow }
 import ./sheet { Sheet }
@@ -42,16 +43,18 @@ claim before fixing.with_fixes(deck, mentions) {
   }
 }
 
-claim before plan.set_up(aspirations, deck, overage) {
+claim before plan.set_up(aspirations, deck, needs) {
   (any inputs.parse_schedule(_) returned steps { aspirations == steps.aspirations })
     and fixing.with_fixes returned deck
-    and any cli.read<Options>(_, _, _, _, _) returned options { overage == options.overage_nl }
+    and any cli.read<Options>(_, _, _, _, _) returned options {
+      needs.overage == options.overage_nl
+    }
 }
 
 // The sheet is made from that plan.
-claim before Sheet.new(_, stations, overage) {
-  any plan.set_up(_, _, planned_overage) returned planned {
-    stations == planned and overage == planned_overage
+claim before Sheet.new(_, stations, needs) {
+  any plan.set_up(_, _, planned_needs) returned planned {
+    stations == planned and identical(needs, planned_needs)
   }
 }
 
@@ -146,11 +149,12 @@ fn make_sheet(options: Options) -> Sheet {
     say("{place}: \"{fix.reagent}\" is fixed at {fix.position}, but the schedule doesn't use it")
   }
 
-  stations = plan.set_up(steps.aspirations, deck, options.overage_nl) catch refusal {
+  needs = Needs { overage: options.overage_nl }
+  stations = plan.set_up(steps.aspirations, deck, needs) catch refusal {
     fail Stop { outcome: :refused, reasons: sheet.why_refused(refusal, deck) }
   }
 
-  Sheet.new(printf.replace_control_chars("{options.schedule.path()}"), stations, options.overage_nl)
+  Sheet.new(printf.replace_control_chars("{options.schedule.path()}"), stations, needs)
 }
 
 fn print(setup: Sheet) {

@@ -2,6 +2,7 @@
 part crowding
 
 import ./deck { Deck, Slot }
+import ./reagents { Needs }
 import ./schedule { Aspiration, drawn, drawn_so_far, draws_from, totals }
 import ./units { Nanolitres }
 
@@ -144,7 +145,7 @@ fn place(demands: [Demand], deck: Deck) -> List<Station> {
 }
 
 // Returns a station for each of the deck's positions, in the deck's order.
-pub fn set_up(schedule: [Aspiration], deck: Deck, overage: Nanolitres) -> List<Station> {
+pub fn set_up(schedule: [Aspiration], deck: Deck, needs: Needs) -> List<Station> {
   // The stations are the deck's, so no position comes up twice, to be given two reagents.
   claim if succeeds { follows_deck(result, deck) }
   claim if succeeds { result.all_distinct(station => station.slot.position) }
@@ -154,7 +155,7 @@ pub fn set_up(schedule: [Aspiration], deck: Deck, overage: Nanolitres) -> List<S
     every station in result {
       if station.pour is some(pour) {
         draws_from(schedule, pour.reagent)
-          and pour.fill == drawn(schedule, pour.reagent, overage) + station.slot.trough.dead_volume
+          and pour.fill == drawn(schedule, pour.reagent, needs) + station.slot.trough.dead_volume
           and pour.fill <= station.slot.trough.capacity
       }
     }
@@ -172,24 +173,22 @@ pub fn set_up(schedule: [Aspiration], deck: Deck, overage: Nanolitres) -> List<S
   // other has no room, however the rest of the deck is set out, together with all the reagents that
   // aren't fixed and draw as much or more.
   claim if fails NoRoom { uncounted, .. } {
-    every reagent in uncounted { drawn(schedule, reagent, overage) > Int.max_value() }
+    every reagent in uncounted { drawn(schedule, reagent, needs) > Int.max_value() }
   }
 
   claim if fails NoRoom { unplaced, uncounted } {
     unplaced.size + uncounted.size > 0 and every named in unplaced {
       draws_from(schedule, named.reagent)
-        and named.volume == drawn(schedule, named.reagent, overage)
+        and named.volume == drawn(schedule, named.reagent, needs)
         and if deck.fixes(named.reagent) {
           outgrows_home(named, deck)
         } else {
-          every layout: List<Text> {
-            leaves_one_out(layout, schedule, deck, overage, named.volume)
-          }
+          every layout: List<Text> { leaves_one_out(layout, schedule, deck, needs, named.volume) }
         }
     }
   }
 
-  run = totals(schedule, overage)
+  run = totals(schedule, needs)
   prove every each in schedule {
     run.counted.has(each.reagent) or run.uncounted.has(each.reagent)
   }
@@ -200,7 +199,7 @@ pub fn set_up(schedule: [Aspiration], deck: Deck, overage: Nanolitres) -> List<S
   prove every named in demands {
     every layout: List<Text> {
       if is_crowded(demands, deck, named.volume) {
-        leaves_one_out(layout, schedule, deck, overage, named.volume)
+        leaves_one_out(layout, schedule, deck, needs, named.volume)
       }
     }
   } by {
@@ -215,15 +214,16 @@ pub fn set_up(schedule: [Aspiration], deck: Deck, overage: Nanolitres) -> List<S
 
 // The harm that a fill has to prevent: at whatever point the run has reached, every channel of the
 // next aspiration finds its liquid above the dead volume, and the trough has never overflowed.
-pub proof fn never_runs_dry(schedule: [Aspiration], deck: Deck, overage: Nanolitres, step: Size) {
+pub proof fn never_runs_dry(schedule: [Aspiration], deck: Deck, needs: Needs, step: Size) {
   require step < schedule.size
-  claim every station in (set_up(schedule, deck, overage) catch _ { [] }) {
+  claim every station in (set_up(schedule, deck, needs) catch _ { [] }) {
     if station.pour is some(pour) and pour.reagent == schedule[step].reagent {
-      left = pour.fill - drawn(schedule[..step], pour.reagent, overage)
-      next = schedule[step].channels * (schedule[step].volume_per_channel + overage)
+      left = pour.fill - drawn(schedule[..step], pour.reagent, needs)
+      next = schedule[step].channels
+        * (schedule[step].volume_per_channel + needs.overage_of(pour.reagent))
       left - next >= station.slot.trough.dead_volume and left <= station.slot.trough.capacity
     }
   }
 
-  drawn_so_far(schedule, overage, step)
+  drawn_so_far(schedule, needs, step)
 }

@@ -22,7 +22,7 @@ fn pours(
   overage: Int = 0,
   fixed: [(Int, Text)] = [],
 ) -> Text {
-  set_up(schedule, deck_of(troughs, Map.of_pairs(fixed)), overage)
+  set_up(schedule, deck_of(troughs, Map.of_pairs(fixed)), Needs { overage })
     .map(station => if station.pour is some(pour) { "{pour.reagent}={pour.fill}" } else { "-" })
     .join(" ")
 }
@@ -122,10 +122,10 @@ test "a plan is found whenever one exists, and none wastes less" (
   schedule = List.filled_by(volumes.size, at => draw("r{at}", volumes[at]))
   plain_volumes = volumes.map(volume => Int(volume))
   if least_waste(plain_volumes, troughs) is some(waste) {
-    stations = set_up(schedule, deck_of(troughs), 0)
+    stations = set_up(schedule, deck_of(troughs), Needs { overage: 0 })
     expect stations.sum(station => station.pour?.fill else 0) == plain_volumes.sum() + waste
   } else {
-    expect set_up(schedule, deck_of(troughs), 0) fails NoRoom { .. }
+    expect set_up(schedule, deck_of(troughs), Needs { overage: 0 }) fails NoRoom { .. }
   }
 }
 

@@ -1,4 +1,5 @@
 // A run's pipetting schedule, and how much of each reagent it draws.
+import ./reagents { Needs }
 import ./units { Nanolitres }
 
 pub type Channels = Int where it >= 1, "must be 1 or more"
@@ -12,10 +13,10 @@ pub data Totals {
   uncounted: Set<Text>,            // too much for an Int, so more than any trough's capacity
 }
 
-// The sum of the reagent's aspirations, plus the overage for every channel of each.
-pub spec fn drawn(schedule: [Aspiration], reagent: Str, overage: Int) -> Int {
+// The sum of the reagent's aspirations, plus its overage for every channel of each.
+pub spec fn drawn(schedule: [Aspiration], reagent: Str, needs: Needs) -> Int {
   schedule.sum(each => if each.reagent == reagent {
-    each.channels * each.volume_per_channel + each.channels * overage
+    each.channels * each.volume_per_channel + each.channels * needs.overage_of(reagent)
   } else {
     0
   })
@@ -30,13 +31,13 @@ fn Aspiration.added_to(self, total: Nanolitres, overage: Nanolitres) -> Nanolitr
   total.checked_add(try per_channel.checked_mul(@channels))
 }
 
-pub fn totals(schedule: [Aspiration], overage: Nanolitres) -> Totals {
+pub fn totals(schedule: [Aspiration], needs: Needs) -> Totals {
   claim every reagent: Text {
     (result.counted.has(reagent) or result.uncounted.has(reagent)) == draws_from(schedule, reagent)
   }
 
-  claim every reagent, total in result.counted { total == drawn(schedule, reagent, overage) }
-  claim every reagent in result.uncounted { drawn(schedule, reagent, overage) > Int.max_value() }
+  claim every reagent, total in result.counted { total == drawn(schedule, reagent, needs) }
+  claim every reagent in result.uncounted { drawn(schedule, reagent, needs) > Int.max_value() }
 
   var counted = Map<Text, Nanolitres>(), uncounted = Set<Text>()
   for done, aspiration in schedule {
@@ -44,15 +45,15 @@ pub fn totals(schedule: [Aspiration], overage: Nanolitres) -> Totals {
       (counted.has(name) or uncounted.has(name)) == draws_from(schedule[..done], name)
     }
 
-    invariant every name in uncounted { drawn(schedule[..done], name, overage) > Int.max_value() }
+    invariant every name in uncounted { drawn(schedule[..done], name, needs) > Int.max_value() }
     invariant every name: Text {
       if not uncounted.has(name) {
-        (counted.get(name) else 0) == drawn(schedule[..done], name, overage)
+        (counted.get(name) else 0) == drawn(schedule[..done], name, needs)
       }
     }
 
     reagent = aspiration.reagent
-    match aspiration.added_to(counted.get(reagent) else 0, overage) {
+    match aspiration.added_to(counted.get(reagent) else 0, needs.overage_of(reagent)) {
       some(total) => counted[reagent] = total
       none => _ = uncounted.add(reagent)
     }
@@ -63,12 +64,12 @@ pub fn totals(schedule: [Aspiration], overage: Nanolitres) -> Totals {
 }
 
 // What's drawn before a step, and in it, is no more than what the whole run draws.
-pub proof fn drawn_so_far(schedule: [Aspiration], overage: Nanolitres, step: Size) {
+pub proof fn drawn_so_far(schedule: [Aspiration], needs: Needs, step: Size) {
   require step < schedule.size
 
   spec next = schedule[step]
-  spec before = drawn(schedule[..step], next.reagent, overage)
+  spec before = drawn(schedule[..step], next.reagent, needs)
   claim before >= 0
-  claim before + next.channels * (next.volume_per_channel + overage)
-    <= drawn(schedule, next.reagent, overage)
+  claim before + next.channels * (next.volume_per_channel + needs.overage_of(next.reagent))
+    <= drawn(schedule, next.reagent, needs)
 }

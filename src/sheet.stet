@@ -3,43 +3,51 @@ import unicode
 import ./deck { Deck, Slot }
 import ./fixing { Mention, with_fixes }
 import ./plan { Demand, NoRoom, Station, set_up }
+import ./reagents { Needs }
 import ./rows { spelling_key }
 import ./schedule { Aspiration, drawn }
-import ./units { Nanolitres, in_millilitres }
+import ./units { in_millilitres }
 
 pub data Sheet { title: Text, text: Text }
 
-const headings: List<Text> = [
-  "Position", "Reagent", "Trough", "Fill (nL)", "Fill (mL)", "Capacity (mL)",
-]
+fn headings(needs: Needs) -> List<Text> {
+  var names: List<Text> = [
+    "Position", "Reagent", "Trough", "Fill (nL)", "Fill (mL)", "Capacity (mL)",
+  ]
+  if needs.list is not none { names.push("Overage (nL)") }
+  names
+}
 
-const alignments: List<unicode.Align> = [:left, :left, :left, :right, :right, :right]
+const alignments: List<unicode.Align> = [:left, :left, :left, :right, :right, :right, :right]
 
 // The row gives the station's pour, with every volume exact to the nanolitre.
-spec fn shows(row: [Text], station: Station) -> Bool {
+spec fn shows(row: [Text], station: Station, needs: Needs) -> Bool {
   station.pour is some(pour)
-    and row.size == 6
+    and row.size == (if needs.list is none { 6 } else { 7 })
     and row[0] == station.slot.position
     and row[1] == pour.reagent
     and row[2] == station.slot.trough.name
     and row[3] == decimal_with_commas(pour.fill)
     and row[4] == fixed_point_text(pour.fill, 6)
     and row[5] == fixed_point_text(station.slot.trough.capacity, 6)
+    and if needs.list is not none {
+      row[6] == decimal_with_commas(needs.overage_of(pour.reagent))
+    }
 }
 
-fn pour_rows(stations: [Station]) -> List<List<Text>> {
+fn pour_rows(stations: [Station], needs: Needs) -> List<List<Text>> {
   // There's a row for each pour, in the deck's order, and no other.
   spec poured = stations.filter(station => station.pour is not none)
-  claim result.size == poured.size and every at, row in result { shows(row, poured[at]) }
+  claim result.size == poured.size and every at, row in result { shows(row, poured[at], needs) }
   claim every station in stations {
     if station.pour is not none {
-      any row in result { shows(row, station) }
+      any row in result { shows(row, station, needs) }
     }
   }
 
   stations.filter_map(station => {
     pour = try station.pour
-    row: List<Text> = [
+    var row: List<Text> = [
       station.slot.position,
       pour.reagent,
       station.slot.trough.name,
@@ -47,6 +55,7 @@ fn pour_rows(stations: [Station]) -> List<List<Text>> {
       in_millilitres(pour.fill),
       in_millilitres(station.slot.trough.capacity),
     ]
+    if needs.list is not none { row.push(needs.overage_of(pour.reagent).with_commas()) }
     row
   })
 }
@@ -60,8 +69,18 @@ fn empty_positions(stations: [Station]) -> List<Text> {
   stations.filter(station => station.pour is none).map(station => station.slot.position)
 }
 
-pub fn Sheet.new(schedule_name: Str, stations: [Station], overage: Nanolitres) -> Sheet {
-  claim result.text.contains(unicode.format_table([headings] + pour_rows(stations), alignments))
+fn describe_overage(needs: Needs) -> Text {
+  if needs.list is none {
+    "{needs.overage.with_commas()} nL of overage"
+  } else {
+    "the overage shown"
+  }
+}
+
+pub fn Sheet.new(schedule_name: Str, stations: [Station], needs: Needs) -> Sheet {
+  claim result.text.contains(
+    unicode.format_table([headings(needs)] + pour_rows(stations, needs), alignments)
+  )
   claim if any station in stations { station.pour is none } {
     result.text.contains("\nLeave empty: " + empty_positions(stations).join(", ") + "\n")
   }
@@ -69,28 +88,23 @@ pub fn Sheet.new(schedule_name: Str, stations: [Station], overage: Nanolitres) -
   title = "Deck setup sheet for {schedule_name}"
   unused = empty_positions(stations)
   var text = "{title}\n\n"
-  text += unicode.format_table([headings] + pour_rows(stations), alignments)
+  text += unicode.format_table([headings(needs)] + pour_rows(stations, needs), alignments)
   if not unused.is_empty() { text += "\nLeave empty: {unused.join(", ")}\n" }
   text += "\nPour at least the fill, and no more than the capacity. Each fill covers the\n"
-  text += "aspirations, {overage.with_commas()} nL of overage per channel, and the dead volume.\n"
+  text += "aspirations, {describe_overage(needs)} per channel, and the dead volume.\n"
   Sheet { title, text }
 }
 
 // The harm that a sheet has to prevent: an operator who follows it leaves out a reagent, pours too
 // little of one, or pours more than its trough holds.
-pub proof fn gives_every_reagent(
-  schedule: [Aspiration],
-  deck: Deck,
-  overage: Nanolitres,
-  step: Size,
-) {
+pub proof fn gives_every_reagent(schedule: [Aspiration], deck: Deck, needs: Needs, step: Size) {
   require step < schedule.size
 
   spec reagent = schedule[step].reagent
-  claim if set_up(schedule, deck, overage) returns stations {
-    any row in pour_rows(stations) {
+  claim if set_up(schedule, deck, needs) returns stations {
+    any row in pour_rows(stations, needs) {
       any slot in deck.slots {
-        needed = drawn(schedule, reagent, overage) + slot.trough.dead_volume
+        needed = drawn(schedule, reagent, needs) + slot.trough.dead_volume
         row[0] == slot.position
           and row[1] == reagent
           and row[3] == decimal_with_commas(needed)
@@ -101,7 +115,7 @@ pub proof fn gives_every_reagent(
   }
 
   // The plan has a station for the reagent, and no empty one shares that station's position.
-  if set_up(schedule, deck, overage) returns stations {
+  if set_up(schedule, deck, needs) returns stations {
     prove any station in stations { station.holds(reagent) }
     prove every station in stations {
       if station.pour is not none { not empty_positions(stations).has(station.slot.position) }
@@ -115,14 +129,14 @@ pub proof fn keeps_to_the_files(
   schedule: [Aspiration],
   bare: Deck,
   mentions: [Mention],
-  overage: Nanolitres,
+  needs: Needs,
   said: Mention,
 ) {
   require bare.slots.all_distinct(slot => spelling_key(slot.position)), mentions.has(said)
   claim if said.position is some(position)
       and with_fixes(bare, mentions) returns deck
-      and set_up(schedule, deck, overage) returns stations {
-    every row in pour_rows(stations) {
+      and set_up(schedule, deck, needs) returns stations {
+    every row in pour_rows(stations, needs) {
       (spelling_key(row[0]) == spelling_key(position)) == (row[1] == said.reagent)
     }
   }
@@ -130,7 +144,7 @@ pub proof fn keeps_to_the_files(
   // The deck has the reagent fixed at that position alone, and the plan keeps to the deck.
   if said.position is not none
       and with_fixes(bare, mentions) returns deck
-      and set_up(schedule, deck, overage) returns stations {
+      and set_up(schedule, deck, needs) returns stations {
     prove any slot in deck.slots { said.points_to(slot) }
     prove every slot in deck.slots { said.points_to(slot) == (slot.fixed == said.reagent) }
     prove deck.fixes(said.reagent)
@@ -140,8 +154,8 @@ pub proof fn keeps_to_the_files(
       }
     }
 
-    prove every row in pour_rows(stations) {
-      any station in stations { shows(row, station) }
+    prove every row in pour_rows(stations, needs) {
+      any station in stations { shows(row, station, needs) }
     }
   }
 }
