@@ -2,7 +2,7 @@
 import ./deck { Deck, Slot }
 import ./rows { spelled_twice, spelling_key }
 
-pub type Source = deck | schedule
+pub type Source = deck | schedule | reagents
 
 // Where a row starts.
 pub data Origin { file: Source, line: Int }

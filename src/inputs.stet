@@ -1,8 +1,12 @@
-// Reads the schedule, the trough types and the deck layout from CSV.
+// Reads the schedule, the trough types, the deck layout and the reagent list from CSV.
 import csv
 import ./deck { Deck, Slot, Trough }
 import ./fixing { Mention, Origin }
-import ./rows { BadRow, Name, NameOrBlank, each_row, name_in, spelled_twice, spelling_key }
+import ./reagents { Listing }
+import ./rows {
+  BadRow, Name, NameOrBlank, VolumeOrBlank, each_row, name_in, spelled_twice, spelling_key,
+  volume_in,
+}
 import ./schedule { Aspiration, Channels }
 import ./units { Nanolitres }
 
@@ -15,12 +19,16 @@ data AspirationRow is csv.Csv {
 
 data TroughRow is csv.Csv { trough: Name, capacity_nl: Nanolitres, dead_volume_nl: Nanolitres }
 data SlotRow is csv.Csv { position: Name, trough: Name, reagent: NameOrBlank = "" }
+data ListingRow is csv.Csv { reagent: Name, overage_nl: VolumeOrBlank }
 
 // `mentions` has each reagent's first row, and the first that gives it each position.
 pub data ScheduleFile { aspirations: List<Aspiration>, mentions: List<Mention> }
 
 // Nothing is fixed in `deck` yet. `mentions` has each row that gives a reagent.
 pub data DeckFile { deck: Deck, mentions: List<Mention> }
+
+// `mentions` has each row. Their spellings haven't been compared yet.
+pub data ReagentsFile { list: Map<Text, Listing>, mentions: List<Mention> }
 
 // Two spellings of a name are refused. As two reagents they might put one liquid at two positions,
 // and as one they might mix up "1 mM" with "1 MM".
@@ -129,4 +137,22 @@ pub fn parse_deck(text: Str, troughs: Map<Text, Trough>) -> DeckFile {
   })
 
   DeckFile { deck, mentions }
+}
+
+pub fn parse_reagents(text: Str) -> ReagentsFile {
+  var list = Map<Text, Listing>(), mentions = List<Mention>()
+  each_row<ListingRow>(text, (line, row) => {
+    if list.has(row.reagent) {
+      first = mentions.first_where(each => each.reagent == row.reagent)
+        else panic("each listing has a mention")
+      problem = "\"{row.reagent}\" is listed twice (see line {first.origin.line})"
+      fail BadRow { line, problem }
+    }
+
+    list[row.reagent] = Listing { overage: volume_in(row.overage_nl) }
+    origin = Origin { file: :reagents, line }
+    mentions.push(Mention { origin, reagent: row.reagent, position: none })
+  })
+
+  ReagentsFile { list, mentions }
 }

@@ -282,3 +282,48 @@ test "whatever its character, a cell is blank just if it has no spelling to comp
     expect (name_in(cell) is none) == spelling_key(cell).is_empty()
   }
 }
+
+const reagents_header = "reagent,overage_nl,troughs,stock_nl\n"
+
+fn list_with(rows: Str) -> Map<Text, Listing> { parse_reagents("{reagents_header}{rows}").list }
+
+fn list_problem(rows: Str) -> Text {
+  problem_in(() => { _ = list_with(rows) })
+}
+
+test "a listing's volumes are read as they were written, whatever their size" (
+  overage: Nanolitres,
+) {
+  expect list_with("a, {overage} ,,")["a"] == Listing { overage }
+}
+
+test "a cell of the list with nothing to see in it says nothing" {
+  blank = each("", " \t", "\"\"", "\u{a0}", "\u{200b}", "\"\n\"")
+  expect list_with("a,{blank},,")["a"] == Listing {}
+}
+
+test "the list takes just the volumes that a schedule takes" {
+  volume = each(
+    "0",
+    "-0",
+    "+5",
+    "007",
+    "-1",
+    "1.5",
+    "1.500",
+    "5.0",
+    "5 uL",
+    "1e3",
+    "1_000",
+    "0x10",
+    "\"1,000\"",
+    "9223372036854775808",
+  )
+  problem = "must be blank or a whole number from 0 to 9,223,372,036,854,775,807"
+  is_taken = schedule_problem("a,{volume},1") == "none"
+  expect list_problem("a,{volume},,") == if is_taken { "none" } else { "2: overage_nl {problem}" }
+}
+
+test "a reagent can't be listed twice, even if both rows agree" {
+  expect list_problem("a,1,,\nb,1,,\na,1,,") == `4: "a" is listed twice (see line 2)`
+}

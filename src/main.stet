@@ -35,10 +35,23 @@ claim before inputs.parse_deck(text, troughs) {
     and any cli.read<Options>(_, _, _, _, _) returned options { was_read(options.deck, text) }
 }
 
+claim before inputs.parse_reagents(text) {
+  any cli.read<Options>(_, _, _, _, _) returned options {
+    options.reagents is some(file) and was_read(file, text)
+  }
+}
+
 claim before fixing.with_fixes(deck, mentions) {
   any inputs.parse_deck(_, _) returned layout {
     any inputs.parse_schedule(_) returned steps {
-      deck == layout.deck and mentions == layout.mentions + steps.mentions
+      deck == layout.deck
+        and if inputs.parse_reagents called {
+          any inputs.parse_reagents(_) returned listed {
+            mentions == layout.mentions + steps.mentions + listed.mentions
+          }
+        } else {
+          mentions == layout.mentions + steps.mentions
+        }
     }
   }
 }
@@ -49,6 +62,16 @@ claim before plan.set_up(aspirations, deck, needs) {
     and any cli.read<Options>(_, _, _, _, _) returned options {
       needs.overage == options.overage_nl
     }
+}
+
+claim before plan.set_up(_, _, needs) {
+  any cli.read<Options>(_, _, _, _, _) returned options {
+    if options.reagents is none {
+      needs.list is none
+    } else {
+      any inputs.parse_reagents(_) returned listed { needs.list == listed.list }
+    }
+  }
 }
 
 // The sheet is made from that plan.
@@ -92,13 +115,15 @@ claim never uses network except [Mailer.send]
 // Set SMTP to the relay's HOST:PORT, MAIL_FROM to the sender's address, and if the relay needs a
 // login, SMTP_LOGIN to user:password@HOST.
 data Options {
-  schedule: cli.File,      // CSV of reagent, volume_per_channel_nl, channels, optional position
-  deck: cli.File,          // CSV of position, trough, optional reagent
-  troughs: cli.File,       // CSV of trough, capacity_nl, dead_volume_nl
-  overage_nl: Nanolitres,  // the extra that each channel takes in each aspiration
-  roster: cli.File?,       // CSV of operator, email, start, end
-  no_mail: Bool,           // only print the sheet
-  no_tls: Bool,            // use a relay on this machine that has no TLS
+  schedule: cli.File,  // CSV of reagent, volume_per_channel_nl, channels, optional position
+  deck: cli.File,      // CSV of position, trough, optional reagent
+  troughs: cli.File,   // CSV of trough, capacity_nl, dead_volume_nl
+  // the extra that each channel takes in each aspiration, unless --reagents says
+  overage_nl: Nanolitres,
+  reagents: cli.File?,  // CSV of reagent, overage_nl
+  roster: cli.File?,    // CSV of operator, email, start, end
+  no_mail: Bool,        // only print the sheet
+  no_tls: Bool,         // use a relay on this machine that has no TLS
 }
   where no_mail or roster is not none,
     "give --roster to mail the sheet, or --no-mail to only print it"
@@ -128,6 +153,7 @@ fn Options.locate(self, origin: Origin) -> Text {
   file = match origin.file {
     :deck => @deck
     :schedule => @schedule
+    :reagents => @reagents else panic("only a list that was given has rows")
   }
 
   "{file.path()}, line {origin.line}"
@@ -137,19 +163,29 @@ fn make_sheet(options: Options) -> Sheet {
   steps = load(options.schedule, inputs.parse_schedule)
   troughs = load(options.troughs, inputs.parse_troughs)
   layout = load(options.deck, text => inputs.parse_deck(text, troughs))
-  deck = fixing.with_fixes(layout.deck, layout.mentions + steps.mentions) catch mistake {
+  var needs = Needs { overage: options.overage_nl }, mentions = layout.mentions + steps.mentions
+  if options.reagents is some(file) {
+    listed = load(file, inputs.parse_reagents)
+    needs.list = listed.list
+    mentions += listed.mentions
+  }
+
+  deck = fixing.with_fixes(layout.deck, mentions) catch mistake {
     var reason = "{options.locate(mistake.origin)}: {mistake.problem}"
     if mistake.earlier is some(earlier) { reason += " (see {options.locate(earlier)})" }
     fail stop(:bad_input, reason)
   }
 
-  // This comes before any refusal, since such a slip may be what took the room.
+  // These come before any refusal, since such a slip may be what took the room.
   for fix in fixing.unused(layout.mentions, steps.mentions) {
     place = options.locate(fix.origin)
     say("{place}: \"{fix.reagent}\" is fixed at {fix.position}, but the schedule doesn't use it")
   }
 
-  needs = Needs { overage: options.overage_nl }
+  for mention in needs.unlisted(steps.mentions) {
+    say("{options.locate(mention.origin)}: \"{mention.reagent}\" isn't in the reagent list")
+  }
+
   stations = plan.set_up(steps.aspirations, deck, needs) catch refusal {
     fail Stop { outcome: :refused, reasons: sheet.why_refused(refusal, deck) }
   }

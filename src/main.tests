@@ -350,6 +350,82 @@ test "a mistake in the schedule's positions is reported before any lack of room"
   })
 }
 
+const reagents_header = "reagent,overage_nl,troughs,stock_nl\n"
+
+const lab_troughs = """
+  trough,capacity_nl,dead_volume_nl
+  Low profile,25000000,1200000
+  Deep,100000000,4000000
+  Deep PP,100000000,5000000
+  Strip,2400000,80000
+  """
+
+// Prints the sheet for these rows of a schedule, this deck, and these rows of a reagent list.
+fn run_listed(aspirations: Str, deck: Str, listings: Str, overage: Int = 2_000) -> CommandResult {
+  write_file("schedule.csv", "{schedule_header}{aspirations}")
+  write_file("deck.csv", deck)
+  write_file("troughs.csv", lab_troughs)
+  write_file("reagents.csv", "{reagents_header}{listings}")
+  run_command("{command.replace("2000", "{overage}")} --reagents reagents.csv --no-mail")
+}
+
+fn listed_sheet_with(instructions: Str) -> Text {
+  sheet_with(instructions).replace("2,000 nL of overage", "the overage shown")
+}
+
+test "the overages are printed and mailed, and only an unlisted reagent is remarked on"
+    with scenarios {
+  in_lab(() => {
+    write_file("reagents.csv", "{reagents_header}Beads,0,,\nUnused,1,,\nElution buffer,,,\n")
+    expected = listed_sheet_with("""
+      Position  Reagent         Trough        Fill (nL)  Fill (mL)  Capacity (mL)  Overage (nL)
+      A1        Ethanol 80%     Deep         42,784,000  42.784000     100.000000         2,000
+      A2        Beads           Low profile   5,520,000   5.520000      25.000000             0
+      B2        Elution buffer  Low profile   4,528,000   4.528000      25.000000         2,000
+
+      Leave empty: B1
+      """)
+    warning = "deck-sheet: schedule.csv, line 3: \"Ethanol 80%\" isn't in the reagent list\n"
+    since = checkpoint()
+    expect run_command("{command} --reagents reagents.csv")
+      == CommandResult { stdout: expected, stderr: warning + mailed_to_ben }
+    expect since.outgoing_calls("MAIL")[0].body.replace("\r\n", "\n").contains(expected)
+  })
+}
+
+test "an unlisted reagent is named once, even if there's no room" with scenarios {
+  in_lab(() => {
+    write_file("schedule.csv", "{positions_header}a,1,1,\na,23796000,1,A2\na,0,1,a2\n")
+    write_file("reagents.csv", reagents_header)
+    expect run_command("{command} --reagents reagents.csv") == stopped(1, [
+      `schedule.csv, line 2: "a" isn't in the reagent list`,
+      "\"a\" won't fit: the run draws 23,802,001 nL of it, and it's fixed at A2, whose trough only "
+        + "holds 23,800,000 nL above its dead volume",
+    ])
+  })
+}
+
+test "a mistake in the list counts for an unused reagent, and before lack of room" with scenarios {
+  respell = "spell them the same, or rename one"
+  (listings, reason): (Str, Text) = each(
+    ("Oil,,,\nOil,,,\n", `line 3: "Oil" is listed twice (see line 2)`),
+    (
+      "Oil,,,\noil,,,\n",
+      "line 3: \"oil\" looks like \"Oil\": {respell} (see reagents.csv, line 2)",
+    ),
+    ("WASH,,,\n", "line 2: \"WASH\" looks like \"Wash\": {respell} (see schedule.csv, line 2)"),
+    ("dye,,,\n", "line 2: \"dye\" looks like \"Dye\": {respell} (see deck.csv, line 3)"),
+    (
+      "Oil,-1,,\n",
+      "line 2: overage_nl must be blank or a whole number from 0 to 9,223,372,036,854,775,807",
+    ),
+  )
+  in_lab(() => {
+    expect run_listed("Wash,2000000,96\n", deck_fixing(["", "Dye", "", ""]), listings)
+      == stopped(2, ["reagents.csv, {reason}"])
+  })
+}
+
 type Reagent = water | beads | dye
 type Volume = Int where 0 <= it <= 1_500
 type Head = Int where 1 <= it <= 8

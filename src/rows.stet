@@ -1,6 +1,7 @@
 // What the CSV input files have in common.
 import csv
 import unicode
+import ./units { Nanolitres }
 
 // A mistake in an input file, and the line on which its row starts.
 pub data BadRow { line: Int, problem: Text }
@@ -22,6 +23,22 @@ pub type NameOrBlank = Text
 
 pub fn name_in(cell: NameOrBlank) -> Text? {
   if looks_blank(cell) { none } else { cell }
+}
+
+pub type VolumeOrBlank = Text
+  where looks_blank(it) or volume_in(it) is not none,
+    "must be blank or a whole number from 0 to 9,223,372,036,854,775,807"
+
+data VolumeRow is csv.Csv { volume: Nanolitres }
+
+// This asks the CSV reader, so that it takes the same spellings as any other volume, such as 5.0.
+// An optional field would too, but would refuse a cell that only looks blank.
+pub fn volume_in(cell: Str) -> Nanolitres? {
+  var file = csv.Writer.for_programs(',')
+  file.write_header<VolumeRow>()
+  file.write_row([cell])
+  rows = csv.decode<VolumeRow>(file.take_text(), ',') catch _ { return none }
+  rows.first()?.volume
 }
 
 // Names have the same key if they differ only in case, spacing, invisible characters, or how an
