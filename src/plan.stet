@@ -1,8 +1,9 @@
 // Decides which reagent goes where, and how much of it to pour.
-part crowding
+part placing, crowding
 
 import ./deck { Deck, Slot }
-import ./reagents { Needs }
+import ./moves
+import ./reagents { Limits, Needs }
 import ./schedule { Aspiration, drawn, drawn_so_far, draws_from, totals }
 import ./units { Nanolitres }
 
@@ -11,8 +12,13 @@ pub data Pour { reagent: Text, fill: Nanolitres }
 // What the operator does at one position. With no pour, its trough stays empty.
 pub data Station { slot: Slot, pour: Pour? }
 
-// What a run draws of one reagent, overage included.
-pub data Demand { reagent: Text, volume: Nanolitres }
+// What a run draws of one reagent, overage included, and what restricts where it goes.
+pub data Demand {
+  reagent: Text,
+  volume: Nanolitres,
+  is_fixed: Bool = false,
+  limits: Limits = Limits {},
+}
 
 // The reagents that were left without a trough, largest first, and those whose totals are too
 // large to count.
@@ -50,43 +56,36 @@ spec fn pours_meet(stations: [Station], demands: [Demand]) -> Bool {
   }
 }
 
-// A fixed reagent can only go in its own trough, and any other only where nothing is fixed.
-fn Station.can_take(self, demand: Demand, is_fixed: Bool) -> Bool {
-  @pour is none
-    and demand.volume <= @slot.trough.usable()
-    and if is_fixed { @slot.fixed == demand.reagent } else { @slot.fixed is none }
+// Whether the slot would do if there were enough stock. A fixed reagent can only go in its own
+// trough, and any other only where nothing is fixed.
+pub fn Demand.suits_but_for_stock(self, slot: Slot) -> Bool {
+  @volume <= slot.trough.usable()
+    and (if @is_fixed { slot.fixed == @reagent } else { slot.fixed is none })
+    and @limits.allows_type(slot.trough)
 }
 
-// Of the troughs that can take the demand, finds the first with the least dead volume, since that
-// much reagent is thrown away.
-fn best_station(stations: [Station], demand: Demand, is_fixed: Bool) -> Size? {
-  claim if result is some(at) {
-    at < stations.size and stations[at].can_take(demand, is_fixed)
-  }
-
-  claim if result is none {
-    every station in stations { not station.can_take(demand, is_fixed) }
-  }
-
-  at = try stations.find_min_by(each => {
-    (not each.can_take(demand, is_fixed), each.slot.trough.dead_volume)
-  })
-
-  if stations[at].can_take(demand, is_fixed) { at } else { none }
+pub fn Demand.suits(self, slot: Slot) -> Bool {
+  @limits.has_stock_for(@volume, slot.trough) and @suits_but_for_stock(slot)
 }
 
-fn largest_first(by_reagent: Map<Text, Nanolitres>) -> List<Demand> {
+fn largest_first(by_reagent: Map<Text, Nanolitres>, deck: Deck, needs: Needs) -> List<Demand> {
   claim result.all_distinct(demand => demand.reagent) and is_largest_first(result)
   claim every demand in result { by_reagent.get(demand.reagent) == demand.volume }
   claim every reagent, _ in by_reagent {
     any demand in result { demand.reagent == reagent }
   }
 
-  by_reagent.map((reagent, volume) => Demand { reagent, volume }).sorted_by(each => -each.volume)
+  fixed_reagents = Set.of(deck.slots.filter_map(slot => slot.fixed))
+  demands = by_reagent.map((reagent, volume) => Demand {
+    reagent,
+    volume,
+    is_fixed: fixed_reagents.has(reagent),
+    limits: needs.limits_of(reagent),
+  })
+
+  demands.sorted_by(each => -each.volume)
 }
 
-// `demands` has to be largest first. A free trough that holds one then holds every later one, so
-// no choice of trough can leave out a reagent that another choice would have made room for.
 fn place(demands: [Demand], deck: Deck) -> List<Station> {
   proved require demands.all_distinct(demand => demand.reagent) and is_largest_first(demands)
   claim if fails NoRoom { unplaced, .. } {
@@ -106,42 +105,13 @@ fn place(demands: [Demand], deck: Deck) -> List<Station> {
     every demand in demands { result.count(station => station.holds(demand.reagent)) == 1 }
   }
 
-  fixed_reagents = Set.of(deck.slots.filter_map(slot => slot.fixed))
-  var stations = deck.slots.map(slot => Station { slot, pour: none }), unplaced = List<Demand>()
-  for done, demand in demands {
-    invariant follows_deck(stations, deck) and pours_meet(stations, demands[..done])
-    invariant keeps_fixes(stations, deck)
-    invariant stations.count(station => station.slot.fixed is none and station.pour is not none)
-      <= demands[..done].count(each => not deck.fixes(each.reagent))
-    invariant if unplaced.is_empty() {
-      every each in demands[..done] { stations.count(station => station.holds(each.reagent)) == 1 }
-    }
-
-    is_fixed = fixed_reagents.has(demand.reagent)
-    prove is_fixed == deck.fixes(demand.reagent)
-    if best_station(stations, demand, is_fixed) is some(at) {
-      fill = demand.volume + stations[at].slot.trough.dead_volume
-      stations[at].pour = Pour { reagent: demand.reagent, fill }
-    } else {
-      // Unless it's fixed, every free trough that's large enough is taken, each by an earlier
-      // demand that's no smaller. With this one, those demands outnumber the troughs.
-      prove if is_fixed { outgrows_home(demand, deck) }
-      prove if not is_fixed {
-        deck.slots.count(slot => can_supply(slot, demand.volume))
-          <= stations.count(station => station.slot.fixed is none and station.pour is not none)
-      }
-
-      prove if not is_fixed {
-        demands.count(each => competes(each, deck, demand.volume))
-          > demands[..done].count(each => not deck.fixes(each.reagent))
-      }
-
-      unplaced.push(demand)
-    }
-  }
-
-  if not unplaced.is_empty() { fail NoRoom { unplaced } }
-  stations
+  holders = choose_troughs(demands, deck.slots)
+  List.filled_by(holders.size, at => {
+    slot = deck.slots[at]
+    demand = demands[holders[at] else return Station { slot, pour: none }]
+    fill = demand.volume + slot.trough.dead_volume
+    Station { slot, pour: Pour { reagent: demand.reagent, fill } }
+  })
 }
 
 // Returns a station for each of the deck's positions, in the deck's order.
@@ -193,7 +163,7 @@ pub fn set_up(schedule: [Aspiration], deck: Deck, needs: Needs) -> List<Station>
     run.counted.has(each.reagent) or run.uncounted.has(each.reagent)
   }
 
-  demands = largest_first(run.counted)
+  demands = largest_first(run.counted, deck, needs)
 
   // This turns the count by which `place` refuses into a fact about every layout.
   prove every named in demands {
