@@ -49,6 +49,28 @@ fn make_room(edit holders: [Size?], demands: [Demand], next: Size, slots: [Slot]
   true
 }
 
+// Gives `demands[next]` the least dead volume, and then the earliest row, that it can have without
+// moving an earlier demand or changing the total. Layouts with the least total all leave the same
+// dead volumes unused, so a trough may only be filled if one with the same dead volume is emptied.
+fn settle(edit holders: [Size?], demands: [Demand], next: Size, slots: [Slot]) {
+  home = holders.find(next) else panic("every demand has a trough")
+  var better = suited_to(demands[next], slots)
+  better.retain(at => {
+    (slots[at].trough.dead_volume, at) < (slots[home].trough.dead_volume, home)
+      and not (holders[at] is some(holder) and holder < next)
+  })
+
+  better.sort_by(at => slots[at].trough.dead_volume)
+  steps = moves.explore(slots.size, better, (from, to) => match holders[from] {
+    some(holder) => holder > next and demands[holder].suits(slots[to])
+    none => slots[from].trough.dead_volume == slots[to].trough.dead_volume
+  })
+
+  if steps.find_where(step => step.at == home) is some(last) {
+    moves.rotate(edit holders, steps, last)
+  }
+}
+
 // Fails with each demand that can't be placed along with the earlier ones that were.
 fn choose_troughs(demands: [Demand], slots: [Slot]) -> List<Size?> {
   var holders: List<Size?> = List.filled(slots.size, none), unplaced = List<Demand>()
@@ -57,5 +79,11 @@ fn choose_troughs(demands: [Demand], slots: [Slot]) -> List<Size?> {
   }
 
   if not unplaced.is_empty() { fail NoRoom { unplaced } }
+
+  // With no limits, nothing was moved, so each demand already has the best that was left for it.
+  if demands.any(demand => not demand.limits.is_empty()) {
+    for next in 0..demands.size { settle(edit holders, demands, next, slots) }
+  }
+
   holders
 }

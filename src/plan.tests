@@ -118,6 +118,18 @@ test "larger reagents move along to make room for one with limits" {
   expect pours(schedule, [(99, 1), (99, 2), (99, 4), (99, 3)], limits: limits) == "c=11 b=22 - a=33"
 }
 
+test "a reagent that's moved aside gets back the best trough that wastes no more" {
+  schedule = [draw("a", 30), draw("b", 20), draw("c", 10)]
+  troughs = [(99, 1), (99, 1), (99, 1), (99, 0)]
+  expect pours(schedule, troughs, limits: [("c", only(["T3"]))]) == "a=31 b=21 - c=10"
+}
+
+test "the least total comes before the largest reagent's own dead volume" {
+  schedule = [draw("a", 30), draw("b", 20)]
+  expect pours(schedule, [(99, 1), (99, 4), (99, 5)], limits: [("b", only(["T0", "T2"]))])
+    == "b=21 a=34 -"
+}
+
 test "a fixed reagent isn't moved for its own limits, or for another's" {
   (limited, trough): (Text, Text) = each(("a", "T1"), ("b", "T0"))
   schedule = [draw("a", 9), draw("b", 5)]
@@ -284,8 +296,10 @@ test "with a list, the plan or the refusal is what a search of every layout give
       continue
     }
 
-    layouts = world.layouts(in_order)
-    expect layouts.has(rows) and layouts.all(other => world.waste(other) >= world.waste(rows))
+    expect rows == world.layouts(in_order).min_by(layout => {
+      (world.waste(layout), layout.map(at => (world.troughs[at].dead_volume, at)))
+    })
+
     planned += 1
   }
 
