@@ -2,10 +2,10 @@
 import csv
 import ./deck { Deck, Slot, Trough }
 import ./fixing { Mention, Origin }
-import ./reagents { Listing }
+import ./reagents { Limits, Listing }
 import ./rows {
-  BadRow, Name, NameOrBlank, VolumeOrBlank, each_row, name_in, spelled_twice, spelling_key,
-  volume_in,
+  BadRow, Name, NameOrBlank, VolumeOrBlank, each_row, looks_blank, name_in, spelled_twice,
+  spelling_key, volume_in,
 }
 import ./schedule { Aspiration, Channels }
 import ./units { Nanolitres }
@@ -19,7 +19,13 @@ data AspirationRow is csv.Csv {
 
 data TroughRow is csv.Csv { trough: Name, capacity_nl: Nanolitres, dead_volume_nl: Nanolitres }
 data SlotRow is csv.Csv { position: Name, trough: Name, reagent: NameOrBlank = "" }
-data ListingRow is csv.Csv { reagent: Name, overage_nl: VolumeOrBlank }
+
+data ListingRow is csv.Csv {
+  reagent: Name,
+  overage_nl: VolumeOrBlank,
+  troughs: Text,
+  stock_nl: VolumeOrBlank,
+}
 
 // `mentions` has each reagent's first row, and the first that gives it each position.
 pub data ScheduleFile { aspirations: List<Aspiration>, mentions: List<Mention> }
@@ -111,6 +117,11 @@ pub fn parse_troughs(text: Str) -> Map<Text, Trough> {
   troughs
 }
 
+fn find_trough(name: Str, troughs: Map<Text, Trough>, line: Int) -> Trough {
+  troughs.get(spelling_key(name))
+    else fail BadRow { line, problem: "\"{name}\" isn't one of the trough types" }
+}
+
 // `troughs` is what `parse_troughs` returned.
 pub fn parse_deck(text: Str, troughs: Map<Text, Trough>) -> DeckFile {
   // Nor is one position there twice, under two spellings.
@@ -123,8 +134,7 @@ pub fn parse_deck(text: Str, troughs: Map<Text, Trough>) -> DeckFile {
     invariant every slot in deck.slots { positions.has(spelling_key(slot.position)) }
     invariant deck.slots.all_distinct(slot => spelling_key(slot.position))
 
-    trough = troughs.get(spelling_key(row.trough))
-      else fail BadRow { line, problem: "\"{row.trough}\" isn't one of the trough types" }
+    trough = find_trough(row.trough, troughs, line)
     is_new = positions.add(spelling_key(row.position))
     if not (is_new and deck.add(Slot { position: row.position, trough })) {
       fail BadRow { line, problem: "position \"{row.position}\" is listed twice" }
@@ -139,7 +149,23 @@ pub fn parse_deck(text: Str, troughs: Map<Text, Trough>) -> DeckFile {
   DeckFile { deck, mentions }
 }
 
-pub fn parse_reagents(text: Str) -> ReagentsFile {
+// Returns the types that a cell names, as the troughs file spells them, or none if it's blank.
+fn types_in(cell: Str, troughs: Map<Text, Trough>, line: Int) -> Set<Text>? {
+  if looks_blank(cell) { return none }
+  var types = Set<Text>()
+  for name in cell.split(';') {
+    if looks_blank(name) {
+      fail BadRow { line, problem: "troughs has an empty type in \"{cell}\"" }
+    }
+
+    _ = types.add(find_trough(name.trim(), troughs, line).name)
+  }
+
+  types
+}
+
+// `troughs` is what `parse_troughs` returned.
+pub fn parse_reagents(text: Str, troughs: Map<Text, Trough>) -> ReagentsFile {
   var list = Map<Text, Listing>(), mentions = List<Mention>()
   each_row<ListingRow>(text, (line, row) => {
     if list.has(row.reagent) {
@@ -149,7 +175,12 @@ pub fn parse_reagents(text: Str) -> ReagentsFile {
       fail BadRow { line, problem }
     }
 
-    list[row.reagent] = Listing { overage: volume_in(row.overage_nl) }
+    limits = Limits {
+      troughs: types_in(row.troughs, troughs, line),
+      stock: volume_in(row.stock_nl),
+    }
+
+    list[row.reagent] = Listing { overage: volume_in(row.overage_nl), limits }
     origin = Origin { file: :reagents, line }
     mentions.push(Mention { origin, reagent: row.reagent, position: none })
   })

@@ -285,7 +285,10 @@ test "whatever its character, a cell is blank just if it has no spelling to comp
 
 const reagents_header = "reagent,overage_nl,troughs,stock_nl\n"
 
-fn list_with(rows: Str) -> Map<Text, Listing> { parse_reagents("{reagents_header}{rows}").list }
+fn list_with(rows: Str) -> Map<Text, Listing> {
+  troughs = parse_troughs("{troughs_header}Deep,900,50\nDeep PP,900,60\nStrip,9,1\n")
+  parse_reagents("{reagents_header}{rows}", troughs).list
+}
 
 fn list_problem(rows: Str) -> Text {
   problem_in(() => { _ = list_with(rows) })
@@ -293,13 +296,14 @@ fn list_problem(rows: Str) -> Text {
 
 test "a listing's volumes are read as they were written, whatever their size" (
   overage: Nanolitres,
+  stock: Nanolitres,
 ) {
-  expect list_with("a, {overage} ,,")["a"] == Listing { overage }
+  expect list_with("a, {overage} ,,{stock}")["a"] == Listing { overage, limits: Limits { stock } }
 }
 
 test "a cell of the list with nothing to see in it says nothing" {
   blank = each("", " \t", "\"\"", "\u{a0}", "\u{200b}", "\"\n\"")
-  expect list_with("a,{blank},,")["a"] == Listing {}
+  expect list_with("a,{blank},{blank},{blank}")["a"] == Listing {}
 }
 
 test "the list takes just the volumes that a schedule takes" {
@@ -322,8 +326,27 @@ test "the list takes just the volumes that a schedule takes" {
   problem = "must be blank or a whole number from 0 to 9,223,372,036,854,775,807"
   is_taken = schedule_problem("a,{volume},1") == "none"
   expect list_problem("a,{volume},,") == if is_taken { "none" } else { "2: overage_nl {problem}" }
+  expect list_problem("a,,,{volume}") == if is_taken { "none" } else { "2: stock_nl {problem}" }
 }
 
 test "a reagent can't be listed twice, even if both rows agree" {
   expect list_problem("a,1,,\nb,1,,\na,1,,") == `4: "a" is listed twice (see line 2)`
+}
+
+test "a reagent's trough types are matched as the deck's are" {
+  cell = each("Deep PP;Strip", " strip ;\tDEEP  pp", "DeepPP\u{200b};Strip;strip")
+  expect list_with("a,,{cell},")["a"].limits.troughs == Set.of(["Deep PP", "Strip"])
+}
+
+test "a reagent's trough type can't be unknown or empty" {
+  expect list_problem("a,,Deep,\nb,,Deep; Glass,") == `3: "Glass" isn't one of the trough types`
+  cell = each("Deep;", ";Deep", "Deep; ;Strip", ";", "Deep;\u{200b}")
+  expect list_problem("a,,{cell},") == "2: troughs has an empty type in \"{cell}\""
+}
+
+test "the list needs all four headings" {
+  column = each("reagent", "overage_nl", "troughs", "stock_nl")
+  expect problem_in(() => {
+    _ = parse_reagents(reagents_header.replace(column, "note"), Map())
+  }) == "1: there's no column called {column}"
 }

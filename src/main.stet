@@ -35,10 +35,11 @@ claim before inputs.parse_deck(text, troughs) {
     and any cli.read<Options>(_, _, _, _, _) returned options { was_read(options.deck, text) }
 }
 
-claim before inputs.parse_reagents(text) {
-  any cli.read<Options>(_, _, _, _, _) returned options {
-    options.reagents is some(file) and was_read(file, text)
-  }
+claim before inputs.parse_reagents(text, troughs) {
+  (any inputs.parse_troughs(_) returned parsed { identical(parsed, troughs) })
+    and any cli.read<Options>(_, _, _, _, _) returned options {
+      options.reagents is some(file) and was_read(file, text)
+    }
 }
 
 claim before fixing.with_fixes(deck, mentions) {
@@ -46,7 +47,7 @@ claim before fixing.with_fixes(deck, mentions) {
     any inputs.parse_schedule(_) returned steps {
       deck == layout.deck
         and if inputs.parse_reagents called {
-          any inputs.parse_reagents(_) returned listed {
+          any inputs.parse_reagents(_, _) returned listed {
             mentions == layout.mentions + steps.mentions + listed.mentions
           }
         } else {
@@ -69,7 +70,7 @@ claim before plan.set_up(_, _, needs) {
     if options.reagents is none {
       needs.list is none
     } else {
-      any inputs.parse_reagents(_) returned listed { needs.list == listed.list }
+      any inputs.parse_reagents(_, _) returned listed { needs.list == listed.list }
     }
   }
 }
@@ -120,7 +121,7 @@ data Options {
   troughs: cli.File,   // CSV of trough, capacity_nl, dead_volume_nl
   // the extra that each channel takes in each aspiration, unless --reagents says
   overage_nl: Nanolitres,
-  reagents: cli.File?,  // CSV of reagent, overage_nl
+  reagents: cli.File?,  // CSV of reagent, overage_nl, troughs, stock_nl
   roster: cli.File?,    // CSV of operator, email, start, end
   no_mail: Bool,        // only print the sheet
   no_tls: Bool,         // use a relay on this machine that has no TLS
@@ -165,7 +166,7 @@ fn make_sheet(options: Options) -> Sheet {
   layout = load(options.deck, text => inputs.parse_deck(text, troughs))
   var needs = Needs { overage: options.overage_nl }, mentions = layout.mentions + steps.mentions
   if options.reagents is some(file) {
-    listed = load(file, inputs.parse_reagents)
+    listed = load(file, text => inputs.parse_reagents(text, troughs))
     needs.list = listed.list
     mentions += listed.mentions
   }

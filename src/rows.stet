@@ -11,7 +11,7 @@ pub type Name = Text where is_name(it), "must be a name, with no control charact
 
 fn is_visible(c: Char) -> Bool { not c.is_space() and not unicode.is_default_ignorable(c) }
 
-fn looks_blank(text: Str) -> Bool { not text.chars.any(is_visible) }
+pub fn looks_blank(text: Str) -> Bool { not text.chars.any(is_visible) }
 
 fn is_name(text: Str) -> Bool {
   not looks_blank(text) and not text.char_list().any(c => c.is_unsafe_to_print())
