@@ -36,3 +36,48 @@ awk 'BEGIN {
 
 sheet_with_overage 2 > out
 test "$(awk '/^P[0-9].* 341,000 / && substr($1, 2) + $3 == 999' out | wc -l)" = 1000
+
+sheet_with_list() {
+  timeout "$1" "$PROGRAM" schedule.csv --deck deck.csv --troughs troughs.csv --overage-nl 3 \
+    --reagents reagents.csv --no-mail
+}
+
+# The run's overage is too much for those troughs, but each reagent's own isn't.
+awk 'BEGIN {
+  print "reagent,overage_nl,troughs,stock_nl"
+  for (i = 0; i < 1000; i++) print "Reagent " i ",2,Deep,341000"
+}' > reagents.csv
+
+sheet_with_list 60 > out
+test "$(awk '/^P[0-9].* 341,000 .* 2$/ && substr($1, 2) + $3 == 999' out | wc -l)" = 1000
+
+# A hundred reagents with limits, on a hundred positions, take under a second. Reagent i may go in
+# the first 100 - i types, so each of the later ones has to move earlier ones. In the end it's at
+# P(99 - i). With $1 = 1, every reagent has a type fewer, or the first alone, and one is left out.
+write_hundred() {
+  awk -v fewer="$1" 'BEGIN {
+    print "reagent,volume_per_channel_nl,channels" > "schedule.csv"
+    print "position,trough" > "deck.csv"
+    print "trough,capacity_nl,dead_volume_nl" > "troughs.csv"
+    print "reagent,overage_nl,troughs,stock_nl" > "reagents.csv"
+    for (i = 0; i < 100; i++) {
+      print "Reagent " i "," 1000 - i ",8" > "schedule.csv"
+      print "P" i ",T" i > "deck.csv"
+      print "T" i ",10000," int(i / 10) > "troughs.csv"
+      types = "T0"
+      for (t = 1; t < 100 - i - fewer; t++) types = types ";T" t
+      print "Reagent " i ",," types ",9000" > "reagents.csv"
+    }
+  }'
+}
+
+write_hundred 0
+sheet_with_list 1 > out
+test "$(awk '/^P[0-9]/ && substr($1, 2) + $3 == 99' out | wc -l)" = 100
+
+write_hundred 1
+code=0
+sheet_with_list 1 > out 2> err || code=$?
+test "$code" = 1
+test ! -s out
+test "$(cut -d '"' -f 2 err)" = "Reagent 99"
