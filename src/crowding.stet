@@ -1,81 +1,194 @@
-// Why a refusal is right: if more reagents need a volume than there are troughs that can supply it,
-// then no layout has room for them all. Fixed reagents and their troughs are left out of both
-// counts. Only the proofs use this file.
+// Why a refusal is right: if some troughs are all taken, and neither their reagents nor one more
+// can go anywhere else, then no layout has room for them all. Only the proofs use this file.
 part of plan
 
-// `layout` is any way of setting out the deck, with a reagent's name for each position. This says
-// that it puts the reagent where the deck allows, in a trough from which that volume can be drawn.
-spec fn has_room(layout: [Text], deck: Deck, reagent: Str, volume: Int) -> Bool {
+// The reagent may go there, and that volume can be drawn from a fill that's within the capacity and
+// the stock.
+spec fn works(deck: Deck, needs: Needs, slot: Slot, reagent: Str, volume: Int) -> Bool {
+  fill = volume + slot.trough.dead_volume
+  deck.allows(slot, reagent)
+    and fill <= slot.trough.capacity
+    and needs.permits(reagent, slot.trough, fill)
+}
+
+// `layout` is any way of setting out the deck, with a reagent's name for each position.
+spec fn has_room(layout: [Text], deck: Deck, needs: Needs, reagent: Str, volume: Int) -> Bool {
   any at, slot in deck.slots {
-    at < layout.size
-      and layout[at] == reagent
-      and deck.allows(slot, reagent)
-      and volume + slot.trough.dead_volume <= slot.trough.capacity
+    at < layout.size and layout[at] == reagent and works(deck, needs, slot, reagent, volume)
   }
 }
 
-// The layout has no room for some reagent that isn't fixed, and of which the run draws at least
-// `volume`.
+// The reagent is `named`, or is one that isn't in `unplaced` and draws as much or more.
+spec fn competes(reagent: Str, volume: Int, named: Demand, unplaced: [Demand]) -> Bool {
+  reagent == named.reagent
+    or (named.volume <= volume and every each in unplaced { each.reagent != reagent })
+}
+
+// The layout has no room for one of the reagents that aren't fixed, and compete with `named`.
 spec fn leaves_one_out(
   layout: [Text],
   schedule: [Aspiration],
   deck: Deck,
   needs: Needs,
-  volume: Int,
+  named: Demand,
+  unplaced: [Demand],
 ) -> Bool {
   any each in schedule {
     needed = drawn(schedule, each.reagent, needs)
     not deck.fixes(each.reagent)
-      and volume <= needed
-      and not has_room(layout, deck, each.reagent, needed)
+      and competes(each.reagent, needed, named, unplaced)
+      and not has_room(layout, deck, needs, each.reagent, needed)
   }
 }
 
-// The reagent is fixed at a trough from which that volume can't be drawn.
-spec fn outgrows_home(demand: Demand, deck: Deck) -> Bool {
-  every slot in deck.slots {
-    if slot.fixed == demand.reagent {
-      demand.volume + slot.trough.dead_volume > slot.trough.capacity
+spec fn seats(layout: [Text], demand: Demand, slots: [Slot]) -> Bool {
+  any at, slot in slots {
+    at < layout.size and layout[at] == demand.reagent and demand.suits(slot)
+  }
+}
+
+// What `leaves_one_out` says, in terms of the demands.
+spec fn unseats_one(
+  layout: [Text],
+  demands: [Demand],
+  slots: [Slot],
+  named: Demand,
+  unplaced: [Demand],
+) -> Bool {
+  any each in demands {
+    not each.is_fixed
+      and competes(each.reagent, each.volume, named, unplaced)
+      and not seats(layout, each, slots)
+  }
+}
+
+spec fn is_shut_out(named: Demand, demands: [Demand], slots: [Slot], unplaced: [Demand]) -> Bool {
+  (any each in demands { identical(each, named) })
+    and if named.is_fixed {
+      every slot in slots { not named.suits(slot) }
+    } else {
+      every layout: List<Text> { unseats_one(layout, demands, slots, named, unplaced) }
     }
+}
+
+// The layout has no seat for `demands[next]`, or for one of the holders that aren't fixed.
+spec fn unseats_a_rival(
+  layout: [Text],
+  holders: [Size?],
+  demands: [Demand],
+  next: Size,
+  slots: [Slot],
+) -> Bool {
+  any index, each in demands {
+    (index == next or holders.has(index)) and not each.is_fixed and not seats(layout, each, slots)
   }
 }
 
-spec fn can_supply(slot: Slot, volume: Int) -> Bool {
-  slot.fixed is none and volume <= slot.trough.usable()
+spec fn is_crowded_out(holders: [Size?], demands: [Demand], next: Size, slots: [Slot]) -> Bool {
+  next < demands.size
+    and if demands[next].is_fixed {
+      every slot in slots { not demands[next].suits(slot) }
+    } else {
+      every layout: List<Text> { unseats_a_rival(layout, holders, demands, next, slots) }
+    }
 }
 
-spec fn competes(demand: Demand, deck: Deck, volume: Int) -> Bool {
-  not deck.fixes(demand.reagent) and volume <= demand.volume
-}
-
-// More reagents need at least this volume than there are troughs that can supply it.
-spec fn is_crowded(demands: [Demand], deck: Deck, volume: Int) -> Bool {
-  deck.slots.count(slot => can_supply(slot, volume))
-    < demands.count(demand => competes(demand, deck, volume))
-}
-
-proof fn crowding_leaves_one_out(demands: [Demand], deck: Deck, volume: Int, layout: [Text]) {
-  require demands.all_distinct(demand => demand.reagent), is_crowded(demands, deck, volume)
-  claim any demand in demands {
-    competes(demand, deck, volume) and not has_room(layout, deck, demand.reagent, demand.volume)
-  }
-
-  spec large = demands.filter(demand => competes(demand, deck, volume))
-  spec roomy = names_with_room(layout, deck.slots, volume)
-  if every demand in large { has_room(layout, deck, demand.reagent, demand.volume) } {
-    pigeonhole(large, demand => demand.reagent, roomy)
+// Every trough that suits the demand is in `group`.
+spec fn is_confined(demand: Demand, group: [Size], slots: [Slot]) -> Bool {
+  every at, slot in slots {
+    if demand.suits(slot) { group.has(at) }
   }
 }
 
-// The names that a layout gives to the troughs that can supply this volume.
-spec fn names_with_room(layout: [Text], slots: [Slot], volume: Int) -> [Text] {
-  claim result.size <= slots.count(slot => can_supply(slot, volume))
-  claim every at, slot in slots {
-    if at < layout.size and can_supply(slot, volume) { result.has(layout[at]) }
+// Every trough in `group` is taken, by a demand that can't go outside it.
+spec fn is_crowded(group: [Size], holders: [Size?], demands: [Demand], slots: [Slot]) -> Bool {
+  every at in group {
+    at < holders.size
+      and holders[at] is some(holder)
+      and holder < demands.size
+      and is_confined(demands[holder], group, slots)
+  }
+}
+
+proof fn crowding_leaves_no_room(
+  group: [Size],
+  holders: [Size?],
+  demands: [Demand],
+  next: Size,
+  slots: [Slot],
+) {
+  require next < demands.size, demands.all_distinct(demand => demand.reagent)
+  require all_suit(holders, demands, slots), are_earlier_ones(holders, next)
+  require is_crowded(group, holders, demands, slots), is_confined(demands[next], group, slots)
+  claim is_crowded_out(holders, demands, next, slots)
+
+  prove every layout: List<Text> {
+    if not demands[next].is_fixed { unseats_a_rival(layout, holders, demands, next, slots) }
+  } by {
+    crowding_unseats_a_rival(layout, group, holders, demands, next, slots)
+  }
+}
+
+proof fn crowding_unseats_a_rival(
+  layout: [Text],
+  group: [Size],
+  holders: [Size?],
+  demands: [Demand],
+  next: Size,
+  slots: [Slot],
+) {
+  require next < demands.size, demands.all_distinct(demand => demand.reagent)
+  require all_suit(holders, demands, slots), are_earlier_ones(holders, next)
+  require is_crowded(group, holders, demands, slots), is_confined(demands[next], group, slots)
+  require not demands[next].is_fixed
+  claim unseats_a_rival(layout, holders, demands, next, slots)
+
+  // There's one more rival than there are troughs for them.
+  spec open = range_list(0, slots.size).filter(at => group.has(at) and slots[at].fixed is none)
+  spec rivals = open.map(at => holders[at] else next) + [next]
+  spec names = open.map(at => layout.get(at) else "")
+  prove open.all_distinct(at => at)
+  prove holders.size == slots.size
+  prove every at in open {
+    0 <= at < holders.size and holders[at] is some(holder) and holder < next
   }
 
-  last = slots.last() else return []
-  at = slots.size - 1
-  before = names_with_room(layout, slots[..at], volume)
-  if at < layout.size and can_supply(last, volume) { before + [layout[at]] } else { before }
+  prove every a in open {
+    every b in open {
+      if holders[a] == holders[b] { a == b }
+    }
+  } by {
+    only_once(holders, a, b)
+  }
+
+  prove every i in 0..open.size { holders[open[i]] == rivals[i] and rivals[i] < next }
+  prove every i in 0..open.size {
+    every j in 0..i { open[i] != open[j] and rivals[i] != rivals[j] }
+  }
+
+  prove rivals.all_distinct(index => index)
+  prove every index in rivals {
+    index < demands.size and (index == next or holders.has(index))
+  }
+
+  prove every index in rivals {
+    not demands[index].is_fixed and is_confined(demands[index], group, slots)
+  }
+
+  if every index in rivals { seats(layout, demands[index], slots) } {
+    prove every at, slot in slots {
+      if group.has(at) and slot.fixed is none { open.has(at) }
+    }
+
+    prove every index in rivals {
+      any at in open { at < layout.size and layout[at] == demands[index].reagent }
+    }
+
+    pigeonhole(rivals, index => demands[index].reagent, names)
+  }
+}
+
+proof fn only_once(holders: [Size?], a: Int, b: Int) {
+  require 0 <= a < holders.size, 0 <= b < holders.size
+  claim if holders[a] == holders[b] and holders.count_of(holders[a]) == 1 { a == b }
 }

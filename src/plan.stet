@@ -44,12 +44,13 @@ spec fn keeps_fixes(stations: [Station], deck: Deck) -> Bool {
   }
 }
 
-// Each pour is what one of the demands needs in that trough, and fits there.
+// Each pour is what one of the demands needs in that trough, which suits it.
 spec fn pours_meet(stations: [Station], demands: [Demand]) -> Bool {
   every station in stations {
     if station.pour is some(pour) {
-      pour.fill <= station.slot.trough.capacity and any demand in demands {
+      any demand in demands {
         demand.reagent == pour.reagent
+          and demand.suits(station.slot)
           and pour.fill == demand.volume + station.slot.trough.dead_volume
       }
     }
@@ -71,6 +72,13 @@ pub fn Demand.suits(self, slot: Slot) -> Bool {
 fn largest_first(by_reagent: Map<Text, Nanolitres>, deck: Deck, needs: Needs) -> List<Demand> {
   claim result.all_distinct(demand => demand.reagent) and is_largest_first(result)
   claim every demand in result { by_reagent.get(demand.reagent) == demand.volume }
+  claim every demand in result {
+    every slot in deck.slots {
+      demand.suits(slot) == works(deck, needs, slot, demand.reagent, demand.volume)
+    }
+  }
+
+  claim every demand in result { demand.is_fixed == deck.fixes(demand.reagent) }
   claim every reagent, _ in by_reagent {
     any demand in result { demand.reagent == reagent }
   }
@@ -89,18 +97,11 @@ fn largest_first(by_reagent: Map<Text, Nanolitres>, deck: Deck, needs: Needs) ->
 fn place(demands: [Demand], deck: Deck) -> List<Station> {
   proved require demands.all_distinct(demand => demand.reagent) and is_largest_first(demands)
   claim if fails NoRoom { unplaced, .. } {
-    unplaced.size > 0 and every each in unplaced {
-      demands.has(each)
-        and if deck.fixes(each.reagent) {
-          outgrows_home(each, deck)
-        } else {
-          is_crowded(demands, deck, each.volume)
-        }
-    }
+    unplaced.size > 0
+      and every named in unplaced { is_shut_out(named, demands, deck.slots, unplaced) }
   }
 
   claim if succeeds { follows_deck(result, deck) and pours_meet(result, demands) }
-  claim if succeeds { keeps_fixes(result, deck) }
   claim if succeeds {
     every demand in demands { result.count(station => station.holds(demand.reagent)) == 1 }
   }
@@ -139,9 +140,16 @@ pub fn set_up(schedule: [Aspiration], deck: Deck, needs: Needs) -> List<Station>
   // A fixed reagent is nowhere else, and no other has its position.
   claim if succeeds { keeps_fixes(result, deck) }
 
-  // A refusal names reagents of the schedule. One that's fixed is too much for its own trough. Any
-  // other has no room, however the rest of the deck is set out, together with all the reagents that
-  // aren't fixed and draw as much or more.
+  // No reagent is in a type of trough that it may not go in, or has a fill that's above its stock.
+  claim if succeeds {
+    every station in result {
+      if station.pour is some(pour) { needs.permits(pour.reagent, station.slot.trough, pour.fill) }
+    }
+  }
+
+  // A refusal names reagents of the schedule. For one that's fixed, its own trough won't do. Any
+  // other has no room, however the rest of the deck is set out, together with the reagents that
+  // aren't fixed or named, and draw as much or more.
   claim if fails NoRoom { uncounted, .. } {
     every reagent in uncounted { drawn(schedule, reagent, needs) > Int.max_value() }
   }
@@ -151,9 +159,11 @@ pub fn set_up(schedule: [Aspiration], deck: Deck, needs: Needs) -> List<Station>
       draws_from(schedule, named.reagent)
         and named.volume == drawn(schedule, named.reagent, needs)
         and if deck.fixes(named.reagent) {
-          outgrows_home(named, deck)
+          every slot in deck.slots { not works(deck, needs, slot, named.reagent, named.volume) }
         } else {
-          every layout: List<Text> { leaves_one_out(layout, schedule, deck, needs, named.volume) }
+          every layout: List<Text> {
+            leaves_one_out(layout, schedule, deck, needs, named, unplaced)
+          }
         }
     }
   }
@@ -164,18 +174,6 @@ pub fn set_up(schedule: [Aspiration], deck: Deck, needs: Needs) -> List<Station>
   }
 
   demands = largest_first(run.counted, deck, needs)
-
-  // This turns the count by which `place` refuses into a fact about every layout.
-  prove every named in demands {
-    every layout: List<Text> {
-      if is_crowded(demands, deck, named.volume) {
-        leaves_one_out(layout, schedule, deck, needs, named.volume)
-      }
-    }
-  } by {
-    crowding_leaves_one_out(demands, deck, named.volume, layout)
-  }
-
   uncounted = run.uncounted.keys()
   stations = place(demands, deck) catch refusal { fail NoRoom { ..refusal, uncounted } }
   if not uncounted.is_empty() { fail NoRoom { unplaced: [], uncounted } }
@@ -186,12 +184,14 @@ pub fn set_up(schedule: [Aspiration], deck: Deck, needs: Needs) -> List<Station>
 // next aspiration finds its liquid above the dead volume, and the trough has never overflowed.
 pub proof fn never_runs_dry(schedule: [Aspiration], deck: Deck, needs: Needs, step: Size) {
   require step < schedule.size
-  claim every station in (set_up(schedule, deck, needs) catch _ { [] }) {
-    if station.pour is some(pour) and pour.reagent == schedule[step].reagent {
-      left = pour.fill - drawn(schedule[..step], pour.reagent, needs)
-      next = schedule[step].channels
-        * (schedule[step].volume_per_channel + needs.overage_of(pour.reagent))
-      left - next >= station.slot.trough.dead_volume and left <= station.slot.trough.capacity
+  claim if set_up(schedule, deck, needs) returns stations {
+    every station in stations {
+      if station.pour is some(pour) and pour.reagent == schedule[step].reagent {
+        left = pour.fill - drawn(schedule[..step], pour.reagent, needs)
+        next = schedule[step].channels
+          * (schedule[step].volume_per_channel + needs.overage_of(pour.reagent))
+        left - next >= station.slot.trough.dead_volume and left <= station.slot.trough.capacity
+      }
     }
   }
 
