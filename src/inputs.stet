@@ -166,8 +166,19 @@ fn types_in(cell: Str, troughs: Map<Text, Trough>, line: Int) -> Set<Text>? {
 
 // `troughs` is what `parse_troughs` returned.
 pub fn parse_reagents(text: Str, troughs: Map<Text, Trough>) -> ReagentsFile {
+  // A check of the mentions' spellings covers every listing's, so none is missed for its spelling.
+  claim if succeeds {
+    every reagent, _ in result.list {
+      any mention in result.mentions { mention.reagent == reagent }
+    }
+  }
+
   var list = Map<Text, Listing>(), mentions = List<Mention>()
   each_row<ListingRow>(text, (line, row) => {
+    invariant every reagent, _ in list {
+      any mention in mentions { mention.reagent == reagent }
+    }
+
     if list.has(row.reagent) {
       first = mentions.first_where(each => each.reagent == row.reagent)
         else panic("each listing has a mention")

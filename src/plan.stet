@@ -147,6 +147,15 @@ pub fn set_up(schedule: [Aspiration], deck: Deck, needs: Needs) -> List<Station>
     }
   }
 
+  // It's only refused if no layout works.
+  claim if fails {
+    every layout: List<Text> {
+      any each in schedule {
+        not has_room(layout, deck, needs, each.reagent, drawn(schedule, each.reagent, needs))
+      }
+    }
+  }
+
   // A refusal names reagents of the schedule. For one that's fixed, its own trough won't do. Any
   // other has no room, however the rest of the deck is set out, together with the reagents that
   // aren't fixed or named, and draw as much or more.

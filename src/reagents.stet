@@ -30,6 +30,14 @@ pub fn Needs.listing_of(self, reagent: Str) -> read Listing? { @list?.get(reagen
 
 // The extra that each channel takes in each aspiration of the reagent.
 pub fn Needs.overage_of(self, reagent: Str) -> Nanolitres {
+  claim if @list is some(list)
+      and list.get(reagent) is some(listing)
+      and listing.overage is some(own) {
+    result == own
+  } else {
+    result == @overage
+  }
+
   @listing_of(reagent)?.overage else @overage
 }
 

@@ -160,6 +160,27 @@ pub proof fn keeps_to_the_files(
   }
 }
 
+// The harm that the list has to prevent: an operator who follows the sheet pours a solvent into a
+// trough that it attacks, or finds that the bottle doesn't hold the fill.
+pub proof fn keeps_to_the_list(schedule: [Aspiration], deck: Deck, needs: Needs) {
+  claim if needs.list is some(list) and set_up(schedule, deck, needs) returns stations {
+    every row in pour_rows(stations, needs) {
+      if list.get(row[1]) is some(listing) {
+        (if listing.limits.troughs is some(types) { types.has(row[2]) })
+          and if listing.limits.stock is some(stock) {
+            any fill in 0..=stock { row[3] == decimal_with_commas(fill) }
+          }
+      }
+    }
+  }
+
+  if set_up(schedule, deck, needs) returns stations {
+    prove every row in pour_rows(stations, needs) {
+      any station in stations { shows(row, station, needs) }
+    }
+  }
+}
+
 // Says why each reagent was left without a trough.
 pub fn why_refused(refusal: NoRoom, deck: Deck) -> List<Text> {
   refusal.uncounted.map(reagent => why_uncounted(reagent, deck))
