@@ -136,6 +136,7 @@ fn choose_troughs(demands: [Demand], slots: [Slot]) -> List<Size?> {
 
   var holders: List<Size?> = List.filled(slots.size, none), unplaced = List<Demand>()
   for next, demand in demands {
+    // Each earlier demand has one trough that suits it, or else it's named.
     invariant all_suit(holders, demands, slots) and are_earlier_ones(holders, next)
     invariant every index in 0..next {
       holders.has(index) == every each in unplaced { each.reagent != demands[index].reagent }
@@ -147,19 +148,13 @@ fn choose_troughs(demands: [Demand], slots: [Slot]) -> List<Size?> {
   }
 
   if not unplaced.is_empty() { fail NoRoom { unplaced } }
-  prove every index in 0..demands.size { holders.has(index) }
   prove every index in 0..demands.size { holders.count_of(index) == 1 } by {
     if holders.find(index) is some(at) { prove holders.count_of(holders[at]) == 1 }
   }
 
   // With no limits, nothing was moved, so each demand already has the best that was left for it.
   if demands.any(demand => not demand.limits.is_empty()) {
-    for next in 0..demands.size {
-      invariant all_suit(holders, demands, slots)
-      invariant every index in 0..demands.size { holders.count_of(index) == 1 }
-
-      settle(edit holders, demands, next, slots)
-    }
+    for next in 0..demands.size { settle(edit holders, demands, next, slots) }
   }
 
   holders

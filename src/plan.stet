@@ -204,5 +204,6 @@ pub proof fn never_runs_dry(schedule: [Aspiration], deck: Deck, needs: Needs, st
     }
   }
 
+  // What's drawn up to the end of this step is part of what the fill covers.
   drawn_so_far(schedule, needs, step)
 }

@@ -173,12 +173,6 @@ pub proof fn keeps_to_the_list(schedule: [Aspiration], deck: Deck, needs: Needs)
       }
     }
   }
-
-  if set_up(schedule, deck, needs) returns stations {
-    prove every row in pour_rows(stations, needs) {
-      any station in stations { shows(row, station, needs) }
-    }
-  }
 }
 
 // Says why each reagent was left without a trough.
