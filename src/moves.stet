@@ -14,18 +14,37 @@ pub spec fn are_chains(steps: [Step], size: Int) -> Bool {
   }
 }
 
-// Returns a step for each position in `0..size` that a chain from `starts` can reach. Its chain is
-// from the first start that has one.
-pub fn explore(size: Size, starts: [Size], can_move: fn(Size, Size) -> Bool) -> List<Step> {
-  proved require every start in starts { start < size }
-  claim are_chains(result, size)
-  claim every step in result {
+spec fn follow_moves(steps: [Step], starts: [Size], can_move: fn(Size, Size) -> Bool) -> Bool {
+  every step in steps {
     if step.from is some(before) {
-      can_move(result[before].at, step.at)
+      before < steps.size and can_move(steps[before].at, step.at)
     } else {
       starts.has(step.at)
     }
   }
+}
+
+// `is_reached` marks the steps' positions, and every move from the first `explored` has been tried.
+spec fn is_tracked(
+  steps: [Step],
+  is_reached: [Bool],
+  explored: Int,
+  can_move: fn(Size, Size) -> Bool,
+) -> Bool {
+  (every at, is_marked in is_reached { is_marked == reaches(steps, at) })
+    and explored <= steps.size
+    and every index in 0..explored {
+      every to in 0..is_reached.size {
+        if can_move(steps[index].at, to) { is_reached[to] }
+      }
+    }
+}
+
+// Returns a step for each position in `0..size` that a chain from `starts` can reach. Its chain is
+// from the first start that has one.
+pub fn explore(size: Size, starts: [Size], can_move: fn(Size, Size) -> Bool) -> List<Step> {
+  proved require every start in starts { start < size }
+  claim are_chains(result, size) and follow_moves(result, starts, can_move)
 
   // Nothing that can be reached is left out.
   claim every start in starts { reaches(result, start) }
@@ -37,68 +56,24 @@ pub fn explore(size: Size, starts: [Size], can_move: fn(Size, Size) -> Bool) -> 
 
   var steps = List<Step>(), is_reached = List.filled(size, false), next = 0
   for done, start in starts {
-    invariant next == steps.size
-    invariant is_reached.size == size and are_chains(steps, size)
-    invariant every at in 0..size { is_reached[at] == reaches(steps, at) }
-    invariant every step in steps {
-      if step.from is some(before) {
-        can_move(steps[before].at, step.at)
-      } else {
-        starts.has(step.at)
-      }
-    }
-
-    invariant every index in 0..next {
-      every to in 0..size {
-        if can_move(steps[index].at, to) { is_reached[to] }
-      }
-    }
-
+    invariant are_chains(steps, size) and follow_moves(steps, starts, can_move)
+    invariant is_tracked(steps, is_reached, next, can_move) and next == steps.size
     invariant every each in starts[..done] { is_reached[each] }
 
     if is_reached[start] { continue }
     is_reached[start] = true
     steps.push(Step { at: start, from: none })
     while next < steps.size {
-      invariant next <= steps.size
-      invariant is_reached.size == size and are_chains(steps, size)
-      invariant every at in 0..size { is_reached[at] == reaches(steps, at) }
-      invariant every step in steps {
-        if step.from is some(before) {
-          can_move(steps[before].at, step.at)
-        } else {
-          starts.has(step.at)
-        }
-      }
-
-      invariant every index in 0..next {
-        every to in 0..size {
-          if can_move(steps[index].at, to) { is_reached[to] }
-        }
-      }
-
+      invariant are_chains(steps, size) and follow_moves(steps, starts, can_move)
+      invariant is_tracked(steps, is_reached, next, can_move)
       invariant every each in starts[..done + 1] { is_reached[each] }
 
       from = steps[next].at
       for to in 0..size {
-        invariant next < steps.size and steps[next].at == from
-        invariant is_reached.size == size and are_chains(steps, size)
-        invariant every at in 0..size { is_reached[at] == reaches(steps, at) }
-        invariant every step in steps {
-          if step.from is some(before) {
-            can_move(steps[before].at, step.at)
-          } else {
-            starts.has(step.at)
-          }
-        }
-
-        invariant every index in 0..next {
-          every at in 0..size {
-            if can_move(steps[index].at, at) { is_reached[at] }
-          }
-        }
-
+        invariant are_chains(steps, size) and follow_moves(steps, starts, can_move)
+        invariant is_tracked(steps, is_reached, next, can_move)
         invariant every each in starts[..done + 1] { is_reached[each] }
+        invariant next < steps.size and steps[next].at == from
         invariant every at in 0..to {
           if can_move(from, at) { is_reached[at] }
         }

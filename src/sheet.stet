@@ -247,7 +247,8 @@ fn why_unplaced(demand: Demand, deck: Deck) -> Text {
     none => why_no_trough(demand, deck)
   }
 
-  "\"{demand.reagent}\" won't fit: the run draws {demand.volume.with_commas()} nL of it, and {reason}"
+  volume = demand.volume.with_commas()
+  "\"{demand.reagent}\" won't fit: the run draws {volume} nL of it, and {reason}"
 }
 
 fn why_uncounted(reagent: Str, deck: Deck) -> Text {
