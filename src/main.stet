@@ -45,14 +45,15 @@ claim before inputs.parse_reagents(text, troughs) {
 claim before fixing.with_fixes(deck, mentions) {
   any inputs.parse_deck(_, _) returned layout {
     any inputs.parse_schedule(_) returned steps {
-      deck == layout.deck
-        and if inputs.parse_reagents called {
+      deck == layout.deck and any cli.read<Options>(_, _, _, _, _) returned options {
+        if options.reagents is none {
+          mentions == layout.mentions + steps.mentions
+        } else {
           any inputs.parse_reagents(_, _) returned listed {
             mentions == layout.mentions + steps.mentions + listed.mentions
           }
-        } else {
-          mentions == layout.mentions + steps.mentions
         }
+      }
     }
   }
 }
