@@ -1,7 +1,8 @@
 # Deck Setup Sheet Mailer
 
 Turns a pipetting schedule into a deck setup sheet, and mails it to the operator on shift. It gives
-each reagent one trough, keeping any positions that your files fix, and works out how much to pour:
+each reagent one trough, keeping to any positions, trough types and stocks that your files give, and
+works out how much to pour:
 
     fill = sum over its aspirations of channels × (volume per channel + overage) + dead volume
 
@@ -43,6 +44,7 @@ The files are UTF-8 CSV with a header row, and volumes are whole nanolitres.
 | schedule | aspiration | `reagent`, `volume_per_channel_nl`, `channels`, and optionally `position` |
 | `--deck` | position | `position`, `trough`, and optionally `reagent` |
 | `--troughs` | trough type | `trough`, `capacity_nl`, `dead_volume_nl` |
+| `--reagents` (optional) | reagent | `reagent`, `overage_nl`, `troughs`, `stock_nl` |
 | `--roster` | shift | `operator`, `email`, `start`, `end` (as in `2027-01-04T06:00:00+01:00`) |
 
 A schedule is read as it stands, and the command can't tell if it was cut short. A last `96` that's
@@ -51,7 +53,7 @@ cut to `9`, or a row that's lost, gives a short fill with no warning.
 | Exit code | Meaning |
 |-|-|
 | 0 | The relay accepted the mail, or with `--no-mail`, the sheet was printed. |
-| 1 | A reagent won't fit. There's no sheet. |
+| 1 | A reagent won't fit, for lack of room or stock. There's no sheet. |
 | 2 | There's a mistake in a file, an option or a setting. There's no sheet. |
 | 3 | The sheet wasn't mailed: nobody is on shift, the relay didn't take it, or printing it failed. |
 | 4 | The relay never confirmed the mail, so the operator may or may not have it. |
@@ -70,6 +72,24 @@ A column with any other heading, such as `reagents`, is ignored and fixes nothin
   position, a position that the deck doesn't have, and two spellings of one reagent. A mistake is
   reported before any lack of room.
 
+## Listing what each reagent needs
+
+`--reagents` takes the lab's standing list, such as example/reagents.csv. All four headings are
+required, and a blank cell in the last three says nothing.
+
+- `overage_nl`, even 0, replaces `--overage-nl` for that reagent. The sheet gains a last column with
+  each reagent's overage.
+- `troughs` has the only types that it may go in, as in `Low profile;Deep`.
+- `stock_nl` is how much you have. The fill, dead volume included, may equal it but not exceed it.
+- A listed reagent that the schedule doesn't use is passed over. A scheduled one that isn't listed
+  gets `--overage-nl` and no limits, and a line on standard error names it.
+- These are mistakes: a reagent that's listed twice, two spellings of one reagent here or across the
+  files, a trough type that's unknown or empty, and a volume that isn't a whole number from 0 up.
+
+Of the layouts that work, the sheet has the one that wastes the least dead volume. A hundred
+reagents with limits, on a hundred positions, take about 0.01 s. A thousand on a thousand can take
+10 s.
+
 ## What's proved
 
 The proofs start from what the CSV readers return, and end at what's handed to standard output and
@@ -78,18 +98,22 @@ to the mail library. They don't show that a run can't crash.
 The fixed positions:
 
 - What's fixed is just what the rows that were read say. Those rows are refused if they hold one of
-  the four mistakes above, and otherwise they never are.
+  the four mistakes under "Fixing a reagent's position", and otherwise they never are. The check of
+  spellings covers the reagent list too.
 - If a row says where a reagent goes, the sheet's table has that reagent nowhere else, and no other
   reagent there. Finding the rows that say so is only tested.
 
-The plan, for every schedule, deck and overage:
+The plan, for every schedule, deck, overage and reagent list:
 
-- Each fill is exactly the sum above, so no aspiration reaches into the dead volume.
+- Each fill is exactly the sum above, with the reagent's own overage if the list gives one. So no
+  aspiration reaches into the dead volume.
 - No fill is more than its trough's capacity.
+- No reagent is in a type of trough that it may not go in, and no fill is more than its stock. That
+  holds of the sheet's table too.
 - Every reagent in the schedule is at exactly one position, and no position holds two.
-- A schedule is refused for lack of room only if no layout that keeps the fixed positions could hold
-  it. A fixed reagent that's named is too much for its own trough. Any other can't be fitted along
-  with all those that aren't fixed and draw as much or more.
+- A schedule is refused for lack of room or stock only if no layout keeps the capacities, the fixed
+  positions, the types and the stocks. If a fixed reagent is named, its own trough won't do. Any
+  other can't be fitted along with those that aren't fixed or named, and draw as much or more.
 - Spellings that count as one name are never read as two reagents or two positions. Which spellings
   those are is only tested. Others count as different even if they look alike, such as `A1` and
   `A01`, or a Latin and a Cyrillic A.
@@ -97,7 +121,8 @@ The plan, for every schedule, deck and overage:
 The sheet:
 
 - Its table has a row for each pour and no other, with the position, the reagent, the trough, and
-  the fill and capacity to the nanolitre. A library lines the cells up, and that's only tested.
+  the fill and capacity to the nanolitre, and with a list, the overage. A library lines the cells
+  up, and that's only tested.
 - If the plan leaves positions unused, the sheet has a "Leave empty" line with just those. So every
   reagent has a row, at a position that isn't on that line.
 
@@ -122,13 +147,15 @@ that fails stops the run with exit code 2.
 
 ## What's only tested
 
-- Turning the CSV files' text into aspirations, troughs, positions, fixed reagents and shifts. That
-  includes refusing a file in which a stray quote mark hides a row.
+- Turning the CSV files' text into aspirations, troughs, positions, fixed reagents, listings and
+  shifts. That includes refusing a file in which a stray quote mark hides a row, and the reagent
+  list's mistakes other than two spellings.
 - The sheet's title, headings and closing advice, and that it says nothing more. Generated runs'
   sheets are read back, and checked against a model that follows the run a channel at a time.
 - The messages and exit codes 1 to 4. That includes a refusal's reasons, that it names every reagent
-  that's left out, and the warning about a fixed reagent that isn't used.
-- That the chosen troughs waste the least dead volume, against a search of every layout.
+  that's left out, and the warnings about a fixed reagent that isn't used and one that isn't listed.
+- That the chosen troughs waste the least dead volume, how ties are settled, and just which reagents
+  a refusal names, against a search of every layout.
 - Mailing, against a simulated relay and a real one on the loopback address. That covers refusals,
   lost replies, time limits, STARTTLS, the login, and how the HTML is escaped. Port 465 was only
   tried by hand.
