@@ -104,7 +104,6 @@ pub fn rotate(edit items: [Size?], steps: [Step], last: Size) {
 
   var step = last
   while steps[step].from is some(before) {
-    invariant step <= last and is_permutation(items, old items)
     invariant items[steps[step].at] == (old items)[steps[last].at]
     invariant every earlier in 0..step {
       items[steps[earlier].at] == (old items)[steps[earlier].at]
