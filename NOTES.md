@@ -2,9 +2,11 @@
 
 ## Open questions about the spec
 
-- **Does "the least fill that would be needed" count a trough that another reagent needs?** It does.
-  It's the least fill in any trough on the deck that's large enough, of an allowed type, and not
-  fixed for another reagent. So that much stock may still not be enough for a sheet.
+- **What if a rounded fill would be more than the trough holds, or more than the stock?** That one
+  fill stays exact, with no message, and the others are still rounded. The ticket says to round each
+  fill, but that would break rule 2 or 8. Refusing the run would break rule 4, and another trough
+  rule 10. The fill isn't raised to the capacity or the stock, which would use more reagent and
+  still miss the pipette's marks.
 
 ## Rules that must always hold
 
@@ -22,6 +24,8 @@
    reagent there.
 8. No sheet puts a reagent in a type of trough that it may not go in, or asks for more of it than I
    have.
+9. `--pour-step-nl` never lowers a fill, and adds less than one step to it.
+10. `--pour-step-nl` never moves a reagent to another position.
 
 ## Other rules
 
@@ -29,7 +33,12 @@
   overage.
 - `--overage-nl` is required, since a default could leave a trough short. It's for every reagent
   that has no overage of its own in the reagent list.
-- A fill is the least that the run needs. It isn't rounded, and has no margin but the overage.
+- Without `--pour-step-nl`, a fill is the least that the run needs, with no margin but the overage.
+- With `--pour-step-nl`, the whole fill is rounded up once, to a multiple of the step, if that's
+  within the capacity and the stock. The layout, the other columns and the messages use the exact
+  volumes.
+- A pour step is a whole number from 1 up. Like any other volume, it's a mistake above
+  9,223,372,036,854,775,807 nL.
 - Reagents are taken in order of their draw, overage included: largest first, and then first used.
 - Of the layouts that work, the sheet has the one with the least total dead volume. For ties, each
   reagent in order gets the least dead volume, and then the earliest deck row, that such a layout
@@ -42,6 +51,8 @@
   Those whose totals are too large to count come first.
 - A refusal gives a fixed reagent's position. If the stock rules out a trough that would otherwise
   do, it gives the stock, and the least fill that such a trough would need.
+- That least fill counts a trough that another reagent needs, though not one that's fixed for
+  another. So that much stock may still not be enough for a sheet.
 - A mistake in the reagent list counts even if its reagent isn't used.
 - The warning about a reagent that isn't listed is given once, also when there's no room. It isn't
   in the sheet or the mail.
