@@ -1,7 +1,7 @@
 // Decides which reagent goes where, and how much of it to pour.
-part placing, crowding
+part placing, crowding, rounding
 
-import ./deck { Deck, Slot }
+import ./deck { Deck, Slot, Trough }
 import ./moves
 import ./reagents { Limits, Needs }
 import ./schedule { Aspiration, drawn, drawn_so_far, draws_from, totals }

@@ -1,5 +1,4 @@
 import random
-import ./deck { Trough }
 import ./reagents { Listing }
 
 // Each pair is a trough's capacity and its dead volume. The positions are P0, P1 and so on, and
@@ -24,9 +23,11 @@ fn pours(
   overage: Int = 0,
   fixed: [(Int, Text)] = [],
   limits: [(Text, Limits)] = [],
+  pour_step: PourStep = 1,
 ) -> Text {
   list = Map.of(limits, ((reagent, its)) => (copy reagent, Listing { limits: its }))
-  set_up(schedule, deck_of(troughs, Map.of_pairs(fixed)), Needs { overage, list })
+  needs = Needs { overage, list }
+  round_fills(set_up(schedule, deck_of(troughs, Map.of_pairs(fixed)), needs), needs, pour_step)
     .map(station => if station.pour is some(pour) { "{pour.reagent}={pour.fill}" } else { "-" })
     .join(" ")
 }
@@ -137,6 +138,32 @@ test "a fixed reagent isn't moved for its own limits, or for another's" {
   expect pours(schedule, troughs, fixed: [(0, "a")], limits: [
     (limited, only([trough])),
   ]) fails NoRoom { .. }
+}
+
+test "the whole fill is rounded up once, and a multiple stays as it is" {
+  expect pours([draw("a", 11, 2), draw("a", 1)], [(999, 3), (999, 4)], 1, pour_step: 50) == "a=50 -"
+  expect pours([draw("a", 51), draw("b", 50), draw("c", 0)], [(999, 0); 3], pour_step: 50)
+    == "a=100 b=50 c=0"
+}
+
+test "a fill may be rounded up to the capacity, and stays exact if it would go over" {
+  expect pours([draw("a", 60), draw("b", 55)], [(100, 1), (99, 1)], pour_step: 50) == "a=100 b=56"
+}
+
+test "a fill may be rounded up to the whole stock, and stays exact if it would go over" {
+  limits: List<(Text, Limits)> = [("a", Limits { stock: 100 }), ("b", Limits { stock: 99 })]
+  expect pours([draw("a", 60), draw("b", 55)], [(999, 1); 2], limits: limits, pour_step: 50)
+    == "a=100 b=56"
+}
+
+test "a reagent isn't moved to a trough that would hold its rounded fill" {
+  expect pours([draw("a", 60)], [(999, 2), (99, 1)], pour_step: 50) == "- a=61"
+}
+
+test "the largest steps and fills don't overflow" {
+  most = Int.max_value()
+  expect pours([draw("a", 1)], [(most, 0)], pour_step: most) == "a={most}"
+  expect pours([draw("a", most)], [(most, 0)], pour_step: each(2, most - 1, most)) == "a={most}"
 }
 
 test "a deck can't have one position twice" {
