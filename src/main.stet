@@ -6,7 +6,7 @@ import system
 import ./delivery { Mailer }
 import ./fixing { Origin }
 import ./inputs
-import ./plan
+import ./plan { PourStep }
 import ./reagents { Needs }
 import ./roster
 import ./rows { BadRow }
@@ -76,10 +76,17 @@ claim before plan.set_up(_, _, needs) {
   }
 }
 
-// The sheet is made from that plan.
+// The sheet is made from that plan, with its fills rounded to the command line's step.
+claim before plan.round_fills(stations, needs, pour_step) {
+  (any cli.read<Options>(_, _, _, _, _) returned options { pour_step == options.pour_step_nl })
+    and any plan.set_up(_, _, planned_needs) returned planned {
+      stations == planned and identical(needs, planned_needs)
+    }
+}
+
 claim before Sheet.new(_, stations, needs) {
-  any plan.set_up(_, _, planned_needs) returned planned {
-    stations == planned and identical(needs, planned_needs)
+  any plan.round_fills(_, planned_needs, _) returned rounded {
+    stations == rounded and identical(needs, planned_needs)
   }
 }
 
@@ -122,6 +129,8 @@ data Options {
   troughs: cli.File,   // CSV of trough, capacity_nl, dead_volume_nl
   // the extra that each channel takes in each aspiration, unless --reagents says
   overage_nl: Nanolitres,
+  // round each fill up to a multiple of this, if its trough and its stock allow
+  pour_step_nl: PourStep = 1,
   reagents: cli.File?,  // CSV of reagent, overage_nl, troughs, stock_nl
   roster: cli.File?,    // CSV of operator, email, start, end
   no_mail: Bool,        // only print the sheet
@@ -192,7 +201,8 @@ fn make_sheet(options: Options) -> Sheet {
     fail Stop { outcome: :refused, reasons: sheet.why_refused(refusal, deck) }
   }
 
-  Sheet.new(printf.replace_control_chars("{options.schedule.path()}"), stations, needs)
+  rounded = plan.round_fills(stations, needs, options.pour_step_nl)
+  Sheet.new(printf.replace_control_chars("{options.schedule.path()}"), rounded, needs)
 }
 
 fn print(setup: Sheet) {
