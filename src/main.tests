@@ -767,8 +767,20 @@ fn can_fit(volumes: [Int], shapes: [Shape]) -> Bool {
 // Reads a cell of the sheet in nanolitres. A cell in millilitres has six decimal places.
 fn nanolitres_in(cell: Str) -> Int? { cell.replace(",", "").replace(".", "").to_int() }
 
+// Counts up the pipette's marks until the need is met. If that overflows, it's just the need.
+fn fill_for(needed: Int, capacity: Int, pour_step: Int) -> Int {
+  var mark = 0
+  while mark < needed { mark += pour_step }
+  if mark <= capacity { mark } else { needed }
+}
+
 // Reads the sheet as an operator would, and checks what's then at each position.
-fn expect_deck_is_ready(sheet_text: Str, taken: Map<Text, Int>, shapes: [Shape]) {
+fn expect_deck_is_ready(
+  sheet_text: Str,
+  taken: Map<Text, Int>,
+  shapes: [Shape],
+  pour_step: Int = 1,
+) {
   lines = sheet_text.lines()
   left_empty = lines.filter_map(line => line.strip_prefix("Leave empty: ")).join(", ")
   var poured = List<Text>()
@@ -781,7 +793,8 @@ fn expect_deck_is_ready(sheet_text: Str, taken: Map<Text, Int>, shapes: [Shape])
       needed = taken[reagent] + shape.dead_volume
       capacity = shape.usable + shape.dead_volume
       expect trough == "T{at}" and needed <= capacity
-      expect nanolitres_in(fill_nl) == needed and nanolitres_in(fill_ml) == needed
+      fill = fill_for(needed, capacity, pour_step)
+      expect nanolitres_in(fill_nl) == fill and nanolitres_in(fill_ml) == fill
       expect nanolitres_in(capacity_ml) == capacity
       poured.push(reagent)
     }
@@ -805,6 +818,34 @@ test "any run that can fit gets a sheet that covers it, and any other is refused
     } else {
       expect result.exit_code == 1 and result.stdout == ""
       expect taken.any((reagent, _) => result.stderr.contains("\"{reagent}\" won't fit"))
+    }
+  })
+}
+
+// The sheet's words, less the two fills in each row.
+fn without_fills(sheet_text: Str) -> List<Text> {
+  sheet_text.lines().map(line => {
+    words = line.words().list()
+    is_row = line.starts_with("P") and line.bytes[1].is_digit()
+    if is_row { (words[..3] + words[5..]).join(" ") } else { words.join(" ") }
+  })
+}
+
+type Step = Int where 1 <= it <= 70_000
+
+test "a pour step rounds any run's fills, and changes nothing else" (
+  draws: Draws,
+  shapes: Shapes,
+  pour_step: Step,
+) with scenarios {
+  in_lab(() => {
+    write_run(draws, shapes)
+    exact = run_command("{command} --no-mail")
+    rounded = run_command("{command} --no-mail --pour-step-nl {pour_step}")
+    expect rounded.exit_code == exact.exit_code and rounded.stderr == exact.stderr
+    expect without_fills(rounded.stdout) == without_fills(exact.stdout)
+    if exact.exit_code == 0 {
+      expect_deck_is_ready(rounded.stdout, taken_by(draws, 2_000), shapes, pour_step)
     }
   })
 }

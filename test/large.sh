@@ -51,6 +51,16 @@ awk 'BEGIN {
 sheet_with_list 60 > out
 test "$(awk '/^P[0-9].* 341,000 .* 2$/ && substr($1, 2) + $3 == 999' out | wc -l)" = 1000
 
+# With no overage, each needs 325,000 nL. That's rounded up, but for those with too little stock.
+awk 'BEGIN {
+  print "reagent,overage_nl,troughs,stock_nl"
+  for (i = 0; i < 1000; i++) print "Reagent " i ",0,Deep," 340000 - i % 2
+}' > reagents.csv
+
+"$PROGRAM" schedule.csv --deck deck.csv --troughs troughs.csv --overage-nl 3 \
+  --reagents reagents.csv --pour-step-nl 20000 --no-mail > out
+test "$(awk '/^P[0-9]/ && $5 == ($3 % 2 ? "325,000" : "340,000")' out | wc -l)" = 1000
+
 # A hundred reagents with limits, on a hundred positions, take under a second. Reagent i may go in
 # the first 100 - i types, so each of the later ones has to move earlier ones. In the end it's at
 # P(99 - i). With $1 = 1, every reagent has a type fewer, or the first alone, and one is left out.
