@@ -191,10 +191,16 @@ pub fn set_up(schedule: [Aspiration], deck: Deck, needs: Needs) -> List<Station>
 
 // The harm that a fill has to prevent: at whatever point the run has reached, every channel of the
 // next aspiration finds its liquid above the dead volume, and the trough has never overflowed.
-pub proof fn never_runs_dry(schedule: [Aspiration], deck: Deck, needs: Needs, step: Size) {
+pub proof fn never_runs_dry(
+  schedule: [Aspiration],
+  deck: Deck,
+  needs: Needs,
+  pour_step: PourStep,
+  step: Size,
+) {
   require step < schedule.size
   claim if set_up(schedule, deck, needs) returns stations {
-    every station in stations {
+    every station in round_fills(stations, needs, pour_step) {
       if station.pour is some(pour) and pour.reagent == schedule[step].reagent {
         left = pour.fill - drawn(schedule[..step], pour.reagent, needs)
         next = schedule[step].channels

@@ -2,7 +2,7 @@
 import unicode
 import ./deck { Deck, Slot }
 import ./fixing { Mention, with_fixes }
-import ./plan { Demand, NoRoom, Station, set_up }
+import ./plan { Demand, NoRoom, PourStep, Station, round_fills, set_up, to_pour }
 import ./reagents { Limits, Needs }
 import ./rows { spelling_key }
 import ./schedule { Aspiration, drawn }
@@ -97,25 +97,35 @@ pub fn Sheet.new(schedule_name: Str, stations: [Station], needs: Needs) -> Sheet
 
 // The harm that a sheet has to prevent: an operator who follows it leaves out a reagent, pours too
 // little of one, or pours more than its trough holds.
-pub proof fn gives_every_reagent(schedule: [Aspiration], deck: Deck, needs: Needs, step: Size) {
+pub proof fn gives_every_reagent(
+  schedule: [Aspiration],
+  deck: Deck,
+  needs: Needs,
+  pour_step: PourStep,
+  step: Size,
+) {
   require step < schedule.size
 
   spec reagent = schedule[step].reagent
-  claim if set_up(schedule, deck, needs) returns stations {
+  claim if set_up(schedule, deck, needs) returns exact
+      and round_fills(exact, needs, pour_step) returns stations {
     any row in pour_rows(stations, needs) {
       any slot in deck.slots {
         needed = drawn(schedule, reagent, needs) + slot.trough.dead_volume
+        fill = to_pour(needed, reagent, slot.trough, needs, pour_step)
         row[0] == slot.position
           and row[1] == reagent
-          and row[3] == decimal_with_commas(needed)
-          and needed <= slot.trough.capacity
+          and row[3] == decimal_with_commas(fill)
+          and needed <= fill < needed + pour_step
+          and fill <= slot.trough.capacity
           and not empty_positions(stations).has(slot.position)
       }
     }
   }
 
   // The plan has a station for the reagent, and no empty one shares that station's position.
-  if set_up(schedule, deck, needs) returns stations {
+  if set_up(schedule, deck, needs) returns exact
+      and round_fills(exact, needs, pour_step) returns stations {
     prove any station in stations { station.holds(reagent) }
     prove every station in stations {
       if station.pour is not none { not empty_positions(stations).has(station.slot.position) }
@@ -130,12 +140,14 @@ pub proof fn keeps_to_the_files(
   bare: Deck,
   mentions: [Mention],
   needs: Needs,
+  pour_step: PourStep,
   said: Mention,
 ) {
   require bare.slots.all_distinct(slot => spelling_key(slot.position)), mentions.has(said)
   claim if said.position is some(position)
       and with_fixes(bare, mentions) returns deck
-      and set_up(schedule, deck, needs) returns stations {
+      and set_up(schedule, deck, needs) returns exact
+      and round_fills(exact, needs, pour_step) returns stations {
     every row in pour_rows(stations, needs) {
       (spelling_key(row[0]) == spelling_key(position)) == (row[1] == said.reagent)
     }
@@ -144,7 +156,8 @@ pub proof fn keeps_to_the_files(
   // The deck has the reagent fixed at that position alone, and the plan keeps to the deck.
   if said.position is not none
       and with_fixes(bare, mentions) returns deck
-      and set_up(schedule, deck, needs) returns stations {
+      and set_up(schedule, deck, needs) returns exact
+      and round_fills(exact, needs, pour_step) returns stations {
     prove any slot in deck.slots { said.points_to(slot) }
     prove every slot in deck.slots { said.points_to(slot) == (slot.fixed == said.reagent) }
     prove deck.fixes(said.reagent)
@@ -162,8 +175,15 @@ pub proof fn keeps_to_the_files(
 
 // The harm that the list has to prevent: an operator who follows the sheet pours a solvent into a
 // trough that it attacks, or finds that the bottle doesn't hold the fill.
-pub proof fn keeps_to_the_list(schedule: [Aspiration], deck: Deck, needs: Needs) {
-  claim if needs.list is some(list) and set_up(schedule, deck, needs) returns stations {
+pub proof fn keeps_to_the_list(
+  schedule: [Aspiration],
+  deck: Deck,
+  needs: Needs,
+  pour_step: PourStep,
+) {
+  claim if needs.list is some(list)
+      and set_up(schedule, deck, needs) returns exact
+      and round_fills(exact, needs, pour_step) returns stations {
     every row in pour_rows(stations, needs) {
       if list.get(row[1]) is some(listing) {
         (if listing.limits.troughs is some(types) { types.has(row[2]) })
