@@ -90,6 +90,15 @@ Of the layouts that work, the sheet has the one that wastes the least dead volum
 reagents with limits, on a hundred positions, take about 0.01 s. A thousand on a thousand can take
 10 s.
 
+## Rounding the fills
+
+`--pour-step-nl N` rounds each whole fill up to the next multiple of N nanolitres, where N is a
+whole number from 1 up. With `--pour-step-nl 500000`, the example's fills become 43, 6 and 5 mL.
+
+- Only `Fill (nL)` and `Fill (mL)` change. The layout and the messages come from the exact volumes.
+- A fill stays exact if its next multiple is more than the trough's capacity or the reagent's stock.
+  So with that step, 2.192 mL in a trough of 2.4 mL is still shown as 2.192000.
+
 ## What's proved
 
 The proofs start from what the CSV readers return, and end at what's handed to standard output and
@@ -103,13 +112,16 @@ The fixed positions:
 - If a row says where a reagent goes, the sheet's table has that reagent nowhere else, and no other
   reagent there. Finding the rows that say so is only tested.
 
-The plan, for every schedule, deck, overage and reagent list:
+The plan, for every schedule, deck, overage, reagent list and pour step:
 
-- Each fill is exactly the sum above, with the reagent's own overage if the list gives one. So no
-  aspiration reaches into the dead volume.
-- No fill is more than its trough's capacity.
-- No reagent is in a type of trough that it may not go in, and no fill is more than its stock. That
-  holds of the sheet's table too.
+- Before rounding, each fill is exactly the sum above, with the reagent's own overage if the list
+  gives one.
+- Rounding takes a fill to the next multiple of the step if the capacity and the stock allow, and
+  otherwise leaves it exact. It never lowers a fill, adds less than one step, and moves no reagent.
+- Rounded or not, no aspiration reaches into the dead volume, and no fill is more than its trough's
+  capacity.
+- No reagent is in a type of trough that it may not go in, and no fill, rounded or not, is more than
+  its stock. That holds of the sheet's table too.
 - Every reagent in the schedule is at exactly one position, and no position holds two.
 - A schedule is refused for lack of room or stock only if no layout keeps the capacities, the fixed
   positions, the types and the stocks. If a fixed reagent is named, its own trough won't do. Any
@@ -129,7 +141,8 @@ The sheet:
 The command:
 
 - The plan is made from the files and the overage that the command line gives, and the sheet from
-  that plan. No other sheet is printed or mailed, and none unless planning succeeded.
+  that plan, rounded to the command line's step. No other sheet is printed or mailed, and none
+  unless planning succeeded.
 - The sheet is printed before it's mailed. The mail's plain part is that same text, and its HTML
   part is that text in a `<pre>` element.
 - The mail has one recipient: the operator whom the roster file has on shift at the clock's time.
@@ -150,6 +163,8 @@ that fails stops the run with exit code 2.
 - Turning the CSV files' text into aspirations, troughs, positions, fixed reagents, listings and
   shifts. That includes refusing a file in which a stray quote mark hides a row, and the reagent
   list's mistakes other than two spellings.
+- That a pour step which isn't a whole number from 1 up is refused, and that the step is 1 if none
+  is given.
 - The sheet's title, headings and closing advice, and that it says nothing more. Generated runs'
   sheets are read back, and checked against a model that follows the run a channel at a time.
 - The messages and exit codes 1 to 4. That includes a refusal's reasons, that it names every reagent
