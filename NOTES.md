@@ -34,11 +34,7 @@
 - `--overage-nl` is required, since a default could leave a trough short. It's for every reagent
   that has no overage of its own in the reagent list.
 - Without `--pour-step-nl`, a fill is the least that the run needs, with no margin but the overage.
-- With `--pour-step-nl`, the whole fill is rounded up once, to a multiple of the step, if that's
-  within the capacity and the stock. The layout, the other columns and the messages use the exact
-  volumes.
-- A pour step is a whole number from 1 up. Like any other volume, it's a mistake above
-  9,223,372,036,854,775,807 nL.
+- A pour step above 9,223,372,036,854,775,807 nL is a mistake, like any other volume that large.
 - Reagents are taken in order of their draw, overage included: largest first, and then first used.
 - Of the layouts that work, the sheet has the one with the least total dead volume. For ties, each
   reagent in order gets the least dead volume, and then the earliest deck row, that such a layout
