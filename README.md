@@ -101,40 +101,42 @@ whole number from 1 up. With `--pour-step-nl 500000`, the example's fills become
 
 ## What's proved
 
-The proofs start from what the CSV readers return, and end at what's handed to standard output and
-to the mail library. They don't show that a run can't crash.
+The proofs start from the rows and options as they were read, and end where the sheet is handed over
+to be printed or mailed. They don't show that a run can't crash. Two things that they rely on are
+only tested: reading the files with no row or fixed position missed, and deciding which spellings
+are one name and which characters are invisible.
 
 The fixed positions:
 
-- What's fixed is just what the rows that were read say. Those rows are refused if they hold one of
-  the four mistakes under "Fixing a reagent's position", and otherwise they never are. The check of
-  spellings covers the reagent list too.
+- A reagent is fixed only where a row says so.
+- The check of those rows finds each of the four mistakes under "Fixing a reagent's position", and
+  refuses nothing else. It finds a second spelling in the reagent list too.
 - If a row says where a reagent goes, the sheet's table has that reagent nowhere else, and no other
-  reagent there. Finding the rows that say so is only tested.
+  reagent there.
 
 The plan, for every schedule, deck, overage, reagent list and pour step:
 
-- Before rounding, each fill is exactly the sum above, with the reagent's own overage if the list
-  gives one.
+- Before rounding, each fill is exactly the sum at the top of this page, with the reagent's own
+  overage if the list gives one.
 - Rounding takes a fill to the next multiple of the step if the capacity and the stock allow, and
-  otherwise leaves it exact. It never lowers a fill, adds less than one step, and moves no reagent.
+  otherwise leaves it exact. It adds less than one step, lowers no fill, and moves no reagent.
 - Rounded or not, no aspiration reaches into the dead volume, and no fill is more than its trough's
   capacity.
 - No reagent is in a type of trough that it may not go in, and no fill, rounded or not, is more than
   its stock. That holds of the sheet's table too.
 - Every reagent in the schedule is at exactly one position, and no position holds two.
 - A schedule is refused for lack of room or stock only if no layout keeps the capacities, the fixed
-  positions, the types and the stocks. If a fixed reagent is named, its own trough won't do. Any
-  other can't be fitted along with those that aren't fixed or named, and draw as much or more.
-- Spellings that count as one name are never read as two reagents or two positions. Which spellings
-  those are is only tested. Others count as different even if they look alike, such as `A1` and
-  `A01`, or a Latin and a Cyrillic A.
+  positions, the types and the stocks.
+- A fixed reagent is refused only if it can't go in its own trough. Any other is refused only if no
+  layout has room for it beside the accepted reagents that draw as much or more.
+- Spellings that count as one name are never read as two reagents or two positions. Some that look
+  alike still count as two, such as `A1` and `A01`, or a Latin and a Cyrillic A.
 
 The sheet:
 
-- Its table has a row for each pour and no other, with the position, the reagent, the trough, and
-  the fill and capacity to the nanolitre, and with a list, the overage. A library lines the cells
-  up, and that's only tested.
+- Its table has one row for each trough that's filled, and no other. The row gives the position, the
+  reagent, the trough type, and the fill and capacity to the nanolitre. With `--reagents`, it gives
+  the overage too. Lining the cells up is only tested.
 - If the plan leaves positions unused, the sheet has a "Leave empty" line with just those. So every
   reagent has a row, at a position that isn't on that line.
 
@@ -146,12 +148,12 @@ The command:
 - The sheet is printed before it's mailed. The mail's plain part is that same text, and its HTML
   part is that text in a `<pre>` element.
 - The mail has one recipient: the operator whom the roster file has on shift at the clock's time.
-  That lookup finds a shift whenever one covers that time. It takes the one that began last, and of
-  those, the first that's listed.
+  If any shift covers that time, one is found. It's the one that began last, and of those, the first
+  that's listed.
 - No address that's read from the roster has an invisible character.
 - A run tries the mail at most once.
-- Apart from `--help`, exit code 0 means that the sheet was printed and, unless it's `--no-mail`,
-  that the relay accepted the mail.
+- Once the options are accepted, exit code 0 means that the sheet was printed and, unless it's
+  `--no-mail`, that the relay accepted the mail.
 
 ## What's checked at run time
 
@@ -163,8 +165,8 @@ that fails stops the run with exit code 2.
 - Turning the CSV files' text into aspirations, troughs, positions, fixed reagents, listings and
   shifts. That includes refusing a file in which a stray quote mark hides a row, and the reagent
   list's mistakes other than two spellings.
-- That a pour step which isn't a whole number from 1 up is refused, and that the step is 1 if none
-  is given.
+- That a mistake in the options, such as a pour step of 0, gives exit code 2. Also that the step is
+  1 if none is given, and that `--no-mail` sends nothing.
 - The sheet's title, headings and closing advice, and that it says nothing more. Generated runs'
   sheets are read back, and checked against a model that follows the run a channel at a time.
 - The messages and exit codes 1 to 4. That includes a refusal's reasons, that it names every reagent
