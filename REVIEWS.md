@@ -62,3 +62,76 @@ I saw each of these give a sheet and exit code 0. All but the second are in READ
   names, addresses, file names and passwords, shifts across time zones, and a full or closed output.
 - Reagents with limits that force long chains of moves. At worst, 100 on 100 positions took 0.02 s,
   384 on 384 took 0.9 s, and 1,000 on 1,000 took 14 s. A list of 200,000 reagents took 0.9 s.
+
+## 2027-01-07, at 24426ff
+
+The same code, tried where the review above didn't look. Three small bugs, each against a line of
+NOTES.md. None gives a wrong sheet, and each ends with an error.
+
+### The bugs
+
+1. **A relay that offers PIPELINING gets 30 seconds for three commands together.** Mail the example
+   through a relay that offers it, and takes 12 s to answer each of MAIL, RCPT and DATA.
+   - **The right answer** is that the mail is sent, since NOTES.md gives the relay "30 seconds for
+     each command". The same relay without PIPELINING gets the mail, in 36 s.
+   - **The program** gives up after 30 s and exits with 3: `the exchange with the relay broke off
+     (stage: data)`. The sheet is printed, but the operator gets no mail.
+2. **Three mistakes between two rows give only one line.**
+   - **The right answer** names the earlier line too. NOTES.md says of a mistake, "If it's between
+     two rows, the message gives both lines." Two spellings in the deck do get both.
+   - **The program** exits with 2, and says only this:
+
+   | Input | Message | Missing |
+   |-|-|-|
+   | A schedule with rows for `Beads`, `EtOH` and `beads` | `line 4: "beads" looks like "Beads": …` | line 2 |
+   | The example's deck, and then `A1,Deep` | `line 6: position "A1" is listed twice` | line 2 |
+   | The example's troughs, and then `Deep,5,1` | `line 4: trough "Deep" is listed twice` | line 3 |
+
+3. **A blank row of the reagent list is refused if it has some invisible characters.** The list's
+   rows are `Beads,,,` and then `,,,` with U+200E (a direction mark) or U+00AD (a soft hyphen) in
+   its first cell.
+   - **The right answer** is a sheet. NOTES.md says that a cell of the list is blank if it has only
+     spaces and invisible characters, and that blank rows are ignored.
+   - **The program** exits with 2: `line 3: reagent must be a name, with no control characters`.
+
+### For the owner to decide
+
+The first four give a sheet and exit code 0, with no warning.
+
+1. **The other files can be cut short too,** though README.md only warns of the schedule. If the
+   example's troughs end at `Deep,100000000,4000`, the fill for `Ethanol,400000,96` is 38.596 mL
+   where 42.592 mL is needed. The sheet doesn't show dead volumes, so the operator can't tell. A
+   list whose last cell is an overage, or a deck whose last cell fixes a reagent, can be cut in the
+   same way. Should the sheet show the dead volume?
+2. **A thousands comma can be read as another column.** Under
+   `reagent,volume_per_channel_nl,channels,note`, the row `Beads,12,500,96` is read as 12 nL on 500
+   channels. The fill is 2.206 mL where 2.592 mL is needed. That takes two slips, since the row also
+   lacks its last comma. Should there be a limit on the channels?
+3. **A schedule's own `overage_nl` column is ignored,** as any other is. With 9,000 there and
+   `--overage-nl 2000`, the fill covers 2,000. So is a `repeats` column. Should the command say
+   which columns it ignored, or refuse a heading that belongs to another of its files?
+4. **Pasted punctuation stays in an address.** With a relay that offers SMTPUTF8, the mail goes to
+   `ann@lab.example’`, `‘ann@lab.example` or `ann@lab.example，ben` as typed. My relay accepted
+   them, so the command said "mailed". Should the roster refuse them?
+5. **tmp/main doesn't run if it's copied by itself.** It needs the `stet-tls-…` file beside it, even
+   with `--no-mail`, and otherwise stops with exit code 101 and a message that says so. A link to it
+   works. README.md mentions neither that file nor that code.
+6. **The mistake that's reported isn't always the earliest in the file.** With an unknown position
+   on line 2 of the schedule and a bad volume on line 3, it's line 3. I took "the first mistake" in
+   NOTES.md to mean the first that's found.
+
+### What I tried
+
+- Port 465, which works, with a login. Also a certificate for another host, a reply slipped in
+  before TLS starts, AUTH LOGIN, a relay with only HELO, SIZE, PIPELINING, and replies that are
+  unusual, slow or out of turn. None was called mailed when it wasn't, or got the password wrongly.
+- 400 mails with long and awkward names, read back by Python's parser. Both parts, the subject and
+  the recipient all matched. Also international domains in other cases and forms.
+- A shift that ends while the schedule is read or the mail is sent, three runs at once, and signals
+  while the relay is confirming.
+- 8,000 random runs, with the wording of each of their 16,719 refusal reasons checked against the
+  files and a search of every layout. All were true.
+- 6,000 schedules from Python's CSV writer, with quotes, commas and line breaks in their notes. Two
+  were refused, by the rule on stray quotes, and the rest had the right fills.
+- A spreadsheet's extremes: 16,384 columns, a million blank rows, a note of a million lines, and
+  200,000 refused reagents. The slowest took 2 s.
