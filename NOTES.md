@@ -2,11 +2,7 @@
 
 ## Open questions about the spec
 
-- **What if a rounded fill would be more than the trough holds, or more than the stock?** That one
-  fill stays exact, with no message, and the others are still rounded. The ticket says to round each
-  fill, but that would break rule 2 or 8. Refusing the run would break rule 4, and another trough
-  rule 10. The fill isn't raised to the capacity or the stock, which would use more reagent and
-  still miss the pipette's marks.
+None.
 
 ## Rules that must always hold
 
@@ -26,6 +22,8 @@
    have.
 9. `--pour-step-nl` never lowers a fill, and adds less than one step to it.
 10. `--pour-step-nl` never moves a reagent to another position.
+11. A fill whose next multiple of the step is above the capacity or the stock stays exact, with no
+    warning.
 
 ## Other rules
 
