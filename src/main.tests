@@ -988,6 +988,23 @@ test "ditto marks in a column of notes can't take a reagent off the sheet" with 
   })
 }
 
+test "a ditto mark in the schedule isn't taken for a reagent" with scenarios {
+  ditto = each(`""""`, "\u{201d}", "\u{3003}")
+  in_lab(() => {
+    expect run_with("{schedule_header}Ethanol,200000,96\n{ditto},200000,96\n", plain_deck)
+      == stopped(2, ["schedule.csv, line 3: reagent must have a letter or a digit"])
+  })
+}
+
+test "a ditto mark in the deck or the list isn't taken for a reagent" with scenarios {
+  in_lab(() => {
+    expect run_with("{schedule_header}Beads,45000,96\n", deck_fixing(["Beads", "", "\u{3003}", ""]))
+      == stopped(2, ["deck.csv, line 4: reagent must have a letter or a digit"])
+    expect run_listed("Beads,45000,96\n", plain_deck, "Beads,,,\n\u{3003},5000,,\n")
+      == stopped(2, ["reagents.csv, line 3: reagent must have a letter or a digit"])
+  })
+}
+
 test "the overage has to be given, and can't be negative" with scenarios {
   in_lab(() => {
     result = run_command(command.replace("--overage-nl 2000", each("", "--overage-nl=-1")))
