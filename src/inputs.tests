@@ -179,6 +179,57 @@ test "a name can't be blank, or break the sheet's lines" {
   expect schedule_problem("{name},1,1").starts_with("2: reagent ")
 }
 
+table Mark         | typed: Str  | is_letter_or_digit: Bool {
+  quote            | `"`         | false
+  curly_quote      | "\u{201d}"  | false
+  ditto            | "\u{3003}"  | false
+  double_prime     | "\u{2ba}"   | false  // Unicode calls this and the next modifier letters.
+  iteration_mark   | "\u{3005}"  | false
+  comma            | ","         | false
+  dash             | "-"         | false
+  underscore       | "_"         | false
+  arrow            | "\u{2191}"  | false
+  test_tube        | "\u{1f9ea}" | false
+  accent           | "\u{301}"   | false
+  space            | " "         | false
+  invisible_letter | "\u{3164}"  | false
+  small_latin      | "a"         | true
+  capital_cyrillic | "\u{416}"   | true
+  beta             | "\u{3b2}"   | true
+  water_in_chinese | "\u{6c34}"  | true
+  seven            | "7"         | true
+  arabic_seven     | "\u{667}"   | true
+  ethiopic_seven   | "\u{136f}"  | true
+  roman_seven      | "\u{2166}"  | true
+}
+
+type Marks = List<Mark> where it.size <= 3
+
+test "in every file, a reagent's name is taken just if it has a letter or a digit" (more: Marks) {
+  marks = more + [each(Mark.all)]
+  cell = "\"{marks.map(mark => mark.typed.replace(`"`, `""`)).join("")}\""
+  is_blank = marks.all(mark => mark is :space | :invisible_letter)
+  problem = if marks.any(mark => mark.is_letter_or_digit) {
+    "none"
+  } else if is_blank {
+    "2: reagent must be a name, with no control characters"
+  } else {
+    "2: reagent must have a letter or a digit"
+  }
+
+  expect schedule_problem("{cell},1,1\n") == problem
+  expect list_problem("{cell},1,,\n") == problem
+  expect problem_in(() => {
+    _ = said_by_deck("position,trough,reagent\nA1,Deep,{cell}\n")
+  }) == if is_blank { "none" } else { problem }
+}
+
+test "a position or a trough type needs no letter or digit" {
+  troughs = parse_troughs("{troughs_header}*,900,50\n")
+  expect parse_deck("position,trough\n#,*\n", troughs).deck.slots.size == 1
+  expect said(parse_schedule("position,{schedule_header}#,a,1,1\n").mentions) == ["2: a at #"]
+}
+
 test "one reagent can't be spelled in two ways" {
   other = each("wash 1", "Wash  1", "Wash1", "Wash\u{a0}1", "Wash 1\u{200b}")
   expect schedule_problem("Wash 1,1,1\nWash 2,1,1\nWash 1,1,1\n{other},1,1")

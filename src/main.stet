@@ -9,7 +9,7 @@ import ./inputs
 import ./plan { PourStep }
 import ./reagents { Needs }
 import ./roster
-import ./rows { BadRow }
+import ./rows { BadRow, has_letter_or_digit }
 import ./sheet { Sheet }
 import ./units { Nanolitres }
 
@@ -87,6 +87,13 @@ claim before plan.round_fills(stations, needs, pour_step) {
 claim before Sheet.new(_, stations, needs) {
   any plan.round_fills(_, planned_needs, _) returned rounded {
     stations == rounded and identical(needs, planned_needs)
+  }
+}
+
+// No trough goes to a mere mark, such as a ditto mark that stands for the reagent above it.
+claim before Sheet.new(_, stations, _) {
+  every station in stations {
+    if station.pour is some(pour) { has_letter_or_digit(pour.reagent) }
   }
 }
 

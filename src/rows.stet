@@ -25,6 +25,18 @@ pub fn name_in(cell: NameOrBlank) -> Text? {
   if looks_blank(cell) { none } else { cell }
 }
 
+// A modifier letter doesn't count, since several are ditto marks or look just like one. Nor does a
+// letter that's invisible.
+fn is_letter_or_digit(c: Char) -> Bool {
+  match unicode.category(c) {
+    :uppercase_letter | :lowercase_letter | :titlecase_letter | :other_letter => is_visible(c)
+    :decimal_number | :letter_number | :other_number => true
+    else => false
+  }
+}
+
+pub fn has_letter_or_digit(text: Str) -> Bool { text.chars.any(is_letter_or_digit) }
+
 pub type VolumeOrBlank = Text
   where looks_blank(it) or volume_in(it) is not none,
     "must be blank or a whole number from 0 to 9,223,372,036,854,775,807"
