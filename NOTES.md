@@ -2,7 +2,9 @@
 
 ## Open questions about the spec
 
-None.
+- **Is a mark that Unicode calls a modifier letter a letter?** I took it not to be, since `ʺ` and
+  `々` can be ditto marks, and would halve a fill as `"` did. So a reagent with only those is
+  refused. Any numeral counts as a digit, even `Ⅳ` or `①`.
 
 ## Rules that must always hold
 
@@ -24,6 +26,7 @@ None.
 10. `--pour-step-nl` never moves a reagent to another position.
 11. A fill whose next multiple of the step is above the capacity or the stock stays exact, with no
     warning.
+12. No sheet has a reagent whose name has neither a letter nor a digit.
 
 ## Other rules
 
@@ -67,6 +70,7 @@ None.
 - `A1` and `A01` are two positions, and names that differ in a look-alike letter or hyphen are two
   names.
 - A name can't be blank or hold a control character, and an address can't hold an invisible one.
+- An invisible letter doesn't count as a reagent's letter. Other names need no letter or digit.
 - These are refused too: a position or a trough type that's listed twice, a dead volume above the
   capacity, and a shift that doesn't end after it starts.
 - The mail goes to whoever is on shift once the sheet has been printed. Where shifts overlap, it's

@@ -47,6 +47,10 @@ The files are UTF-8 CSV with a header row, and volumes are whole nanolitres.
 | `--reagents` (optional) | reagent | `reagent`, `overage_nl`, `troughs`, `stock_nl` |
 | `--roster` | shift | `operator`, `email`, `start`, `end` (as in `2027-01-04T06:00:00+01:00`) |
 
+A reagent's name must have a letter or a digit, of any script, so a ditto mark is a mistake in the
+schedule, the deck or the reagent list. A word such as `ditto` still counts as a name, and gets a
+trough of its own.
+
 A schedule is read as it stands, and the command can't tell if it was cut short. A last `96` that's
 cut to `9`, or a row that's lost, gives a short fill with no warning.
 
@@ -104,7 +108,7 @@ whole number from 1 up. With `--pour-step-nl 500000`, the example's fills become
 The proofs start from the rows and options as they were read, and end where the sheet is handed over
 to be printed or mailed. They don't show that a run can't crash. Two things that they rely on are
 only tested: reading the files with no row or fixed position missed, and deciding which spellings
-are one name and which characters are invisible.
+are one name and which characters are invisible, letters or digits.
 
 The fixed positions:
 
@@ -158,7 +162,8 @@ The command:
 ## What's checked at run time
 
 Each file's rows are checked as they're read: names, volumes, channels, addresses and times. A row
-that fails stops the run with exit code 2.
+that fails stops the run with exit code 2. It's proved that no reagent gets onto a sheet without
+passing the check for a letter or a digit.
 
 ## What's only tested
 

@@ -4,24 +4,24 @@ import ./deck { Deck, Slot, Trough }
 import ./fixing { Mention, Origin }
 import ./reagents { Limits, Listing }
 import ./rows {
-  BadRow, Name, NameOrBlank, VolumeOrBlank, each_row, looks_blank, name_in, spelled_twice,
-  spelling_key, volume_in,
+  BadRow, Name, NameOrBlank, Reagent, ReagentOrBlank, VolumeOrBlank, each_row, has_letter_or_digit,
+  looks_blank, name_in, spelled_twice, spelling_key, volume_in,
 }
 import ./schedule { Aspiration, Channels }
 import ./units { Nanolitres }
 
 data AspirationRow is csv.Csv {
-  reagent: Name,
+  reagent: Reagent,
   volume_per_channel_nl: Nanolitres,
   channels: Channels,
   position: NameOrBlank = "",
 }
 
 data TroughRow is csv.Csv { trough: Name, capacity_nl: Nanolitres, dead_volume_nl: Nanolitres }
-data SlotRow is csv.Csv { position: Name, trough: Name, reagent: NameOrBlank = "" }
+data SlotRow is csv.Csv { position: Name, trough: Name, reagent: ReagentOrBlank = "" }
 
 data ListingRow is csv.Csv {
-  reagent: Name,
+  reagent: Reagent,
   overage_nl: VolumeOrBlank,
   troughs: Text,
   stock_nl: VolumeOrBlank,
@@ -45,6 +45,10 @@ pub fn parse_schedule(text: Str) -> ScheduleFile {
         if spelling_key(a.reagent) == spelling_key(b.reagent) { a.reagent == b.reagent }
       }
     }
+  }
+
+  claim if succeeds {
+    every each in result.aspirations { has_letter_or_digit(each.reagent) }
   }
 
   // So a check of the mentions' spellings covers every aspiration's.

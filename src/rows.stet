@@ -37,6 +37,12 @@ fn is_letter_or_digit(c: Char) -> Bool {
 
 pub fn has_letter_or_digit(text: Str) -> Bool { text.chars.any(is_letter_or_digit) }
 
+// A mark alone, such as a ditto mark, would take part of another reagent's fill.
+pub type Reagent = Name where has_letter_or_digit(it), "must have a letter or a digit"
+
+pub type ReagentOrBlank = NameOrBlank
+  where looks_blank(it) or has_letter_or_digit(it), "must have a letter or a digit"
+
 pub type VolumeOrBlank = Text
   where looks_blank(it) or volume_in(it) is not none,
     "must be blank or a whole number from 0 to 9,223,372,036,854,775,807"
