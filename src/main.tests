@@ -188,6 +188,15 @@ fn sheet_with(instructions: Str) -> Text {
     + "aspirations, 2,000 nL of overage per channel, and the dead volume.\n"
 }
 
+// A run that prints that sheet, with these warnings both on it and on standard error.
+fn warned(warnings: [Str], sheet_text: Str) -> CommandResult {
+  (title, some(rest)) = sheet_text.cut_text("\n\n") else panic("a blank line follows the title")
+  CommandResult {
+    stdout: "{title}\n\n{warnings.map(warning => "Warning: {warning}\n").join("")}\n{rest}",
+    stderr: warnings.map(warning => "deck-sheet: {warning}\n").join(""),
+  }
+}
+
 const beads_and_ethanol = "{schedule_header}Beads,45000,96\nEthanol,400000,96\n"
 
 const beads_at_a1_and_ethanol_at_b1 = """
@@ -240,11 +249,10 @@ test "a reagent that's fixed but unused keeps its trough empty, with a warning" 
 
       Leave empty: A2, B1
       """
-    expect run_with(schedule, deck_fixing(["", "Enzyme", "", "Beads"])) == CommandResult {
-      stdout: sheet_with(instructions),
-      stderr: "deck-sheet: deck.csv, line 3: \"Enzyme\" is fixed at A2, "
-        + "but the schedule doesn't use it\n",
-    }
+    expect run_with(schedule, deck_fixing(["", "Enzyme", "", "Beads"])) == warned(
+      [`deck.csv, line 3: "Enzyme" is fixed at A2, but the schedule doesn't use it`],
+      sheet_with(instructions),
+    )
   })
 }
 
@@ -383,7 +391,10 @@ test "the overages are printed and mailed, and only an unlisted reagent is remar
     with scenarios {
   in_lab(() => {
     write_file("reagents.csv", "{reagents_header}Beads,0,,\nUnused,1,,\nElution buffer,,,\n")
+    warning = `schedule.csv, line 3: "Ethanol 80%" isn't in the reagent list`
     expected = listed_sheet_with("""
+      Warning: {warning}
+
       Position  Reagent         Trough        Fill (nL)  Fill (mL)  Capacity (mL)  Overage (nL)
       A1        Ethanol 80%     Deep         42,784,000  42.784000     100.000000         2,000
       A2        Beads           Low profile   5,520,000   5.520000      25.000000             0
@@ -391,11 +402,36 @@ test "the overages are printed and mailed, and only an unlisted reagent is remar
 
       Leave empty: B1
       """)
-    warning = "deck-sheet: schedule.csv, line 3: \"Ethanol 80%\" isn't in the reagent list\n"
     since = checkpoint()
     expect run_command("{command} --reagents reagents.csv")
-      == CommandResult { stdout: expected, stderr: warning + mailed_to_ben }
+      == CommandResult { stdout: expected, stderr: "deck-sheet: {warning}\n{mailed_to_ben}" }
     expect since.outgoing_calls("MAIL")[0].body.replace("\r\n", "\n").contains(expected)
+  })
+}
+
+test "the operator sees each warning, in the order in which I got them" with scenarios {
+  in_lab(() => {
+    unused = `deck.csv, line 2: "Bead" is fixed at A1, but the schedule doesn't use it`
+    unlisted = `schedule.csv, line 3: "Tris-HCl" isn't in the reagent list`
+    expected = listed_sheet_with("""
+      Warning: {unused}
+      Warning: {unlisted}
+
+      Position  Reagent   Trough       Fill (nL)  Fill (mL)  Capacity (mL)  Overage (nL)
+      A2        Beads     Low profile  6,000,000   6.000000      25.000000         5,000
+      B2        Tris-HCl  Low profile  4,272,000   4.272000      25.000000         2,000
+
+      Leave empty: A1, B1
+      """)
+    expect run_listed(
+      "Beads,45000,96\nTris-HCl,30000,96\n",
+      deck_fixing(["Bead", "", "", ""]),
+      "Beads,5000,,\nTris HCl,9000,Deep,\n",
+    )
+      == CommandResult {
+        stdout: expected,
+        stderr: "deck-sheet: {unused}\ndeck-sheet: {unlisted}\n",
+      }
   })
 }
 
@@ -528,10 +564,10 @@ test "overages decide which reagent draws most, and a fill may be the whole stoc
       B1        Glycerol  Low profile  6,480,000   6.480000      25.000000        10,000
       C1        Enzyme    Strip          380,000   0.380000       2.400000           125
       """
-    expect run_listed(aspirations, deck, listings) == CommandResult {
-      stdout: listed_sheet_with(instructions),
-      stderr: "deck-sheet: schedule.csv, line 5: \"Water\" isn't in the reagent list\n",
-    }
+    expect run_listed(aspirations, deck, listings) == warned(
+      [`schedule.csv, line 5: "Water" isn't in the reagent list`],
+      listed_sheet_with(instructions),
+    )
   })
 }
 
