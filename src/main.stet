@@ -108,6 +108,14 @@ claim before Mailer.send(_, sent, _) {
 
 claim never uses Stdout except [io.write_stdout, cli.read, cli.report]
 
+// Whatever standard error has been told by then is on the sheet too, so the operator sees it.
+claim before io.write_stdout(text) {
+  every say(message) returned _ { text.contains(sheet.warning_line(message)) }
+}
+
+claim never uses Log except [say, cli.read, cli.report, Mailer.from_settings, Mailer.send]
+claim never uses Stderr except [cli.read, cli.report]
+
 // Mail only goes to the operator whom the roster file has on shift, at the time on the clock.
 claim before roster.parse(text) {
   any cli.read<Options>(_, _, _, _, _) returned options {

@@ -1,7 +1,7 @@
 // These tests run the real main on a simulated machine.
 import server/scenarios {
-  CommandResult, checkpoint, mail_relay_address, run_command, set_certificate_problem, set_peer,
-  start_command, write_file,
+  CommandResult, checkpoint, mail_relay_address, read_file, run_command, set_certificate_problem,
+  set_peer, start_command, write_file,
 }
 
 const example_schedule: [u8] = embed "../example/schedule.csv"
@@ -824,8 +824,9 @@ fn expect_deck_is_ready(
     rows = lines.filter(line => line.starts_with("P{at} "))
     expect rows.size == if left_empty.contains("P{at}") { 0 } else { 1 }
     for row in rows {
-      [_, reagent, trough, fill_nl, fill_ml, capacity_ml] =
-        row.words().list() else panic("a row has six cells")
+      cells = row.words().list()
+      expect cells.size == if sheet_text.contains("Overage (nL)") { 7 } else { 6 }
+      [_, reagent, trough, fill_nl, fill_ml, capacity_ml, ..] = cells else panic("it has those")
       needed = taken[reagent] + shape.dead_volume
       capacity = shape.usable + shape.dead_volume
       expect trough == "T{at}" and needed <= capacity
@@ -984,6 +985,36 @@ test "whatever the files fix, a sheet keeps to it, and there's a sheet if one ca
       expect result.exit_code == 1 and result.stdout == ""
       expect_refusal_is_right(result.stderr, needs, shapes, fixes)
     }
+  })
+}
+
+type Listed = List<Reagent> where it.size <= 2
+
+test "whatever I'm warned of is on the sheet in the same words, printed and mailed" (
+  draws: Draws,
+  shapes: Shapes,
+  in_deck: Fixes,
+  listed: Listed,
+) with scenarios {
+  deck_name = each("deck.csv", "\{\"old\"\n\u{1b}[2Jdeck")
+  in_lab(() => {
+    write_run(draws, shapes)
+    _ = write_deck_fixing(in_deck, shapes)
+    write_file(deck_name, read_file("deck.csv") else panic("it was just written"))
+    listings = Set.of(listed).map(reagent => "{reagent.name},,,\n")
+    write_file("reagents.csv", reagents_header + listings.join(""))
+    since = checkpoint()
+    result = run_command("{command.replace("deck.csv", "'{deck_name}'")} --reagents reagents.csv")
+    if result.stdout == "" { return }
+
+    warnings = result.stderr.trim_suffix(mailed_to_ben).replace("deck-sheet: ", "Warning: ")
+    gap = if warnings.is_empty() { "" } else { "\n" }
+    expect result.exit_code == 0
+    expect result.stdout.starts_with(
+      "Deck setup sheet for schedule.csv\n\n{warnings}{gap}Position "
+    )
+    expect since.outgoing_calls("MAIL")[0].body.replace("\r\n", "\n").contains(result.stdout)
+    expect_deck_is_ready(result.stdout, taken_by(draws, 2_000), shapes)
   })
 }
 

@@ -1,4 +1,5 @@
 // The words that people read: the setup sheet, and why a schedule was refused.
+import system
 import unicode
 import ./deck { Deck, Slot }
 import ./fixing { Mention, with_fixes }
@@ -76,6 +77,9 @@ fn describe_overage(needs: Needs) -> Text {
     "the overage shown"
   }
 }
+
+// A file's name may have a line break, so this escapes it, in the same way as standard error does.
+pub fn warning_line(warning: Str) -> Text { "Warning: {system.unquoted_line(warning)}\n" }
 
 pub fn Sheet.new(schedule_name: Str, stations: [Station], needs: Needs) -> Sheet {
   claim result.text.contains(
