@@ -27,6 +27,8 @@
 11. A fill whose next multiple of the step is above the capacity or the stock stays exact, with no
     warning.
 12. No sheet has a reagent whose name has neither a letter nor a digit.
+13. Every warning that I get for a sheet is on that sheet, printed and mailed, and no warning changes
+    a position, a fill or the exit code.
 
 ## Other rules
 
@@ -41,8 +43,9 @@
   reagent in order gets the least dead volume, and then the earliest deck row, that such a layout
   still allows. So changing a schedule can move the reagents that aren't fixed.
 - A fixed position goes to no other reagent, even if its own doesn't fit there.
-- The warning about a fixed reagent that isn't used is also given when there's no room, since the
-  slip may be the cause. It isn't in the sheet or the mail.
+- Warnings about fixed reagents that aren't used come before those about reagents that aren't
+  listed, and each reagent gets one of a kind at most.
+- A control character in a warning is escaped, in the same way on the sheet and on standard error.
 - Only the first mistake is reported. If it's between two rows, the message gives both lines.
 - A refusal names each reagent that can't be placed along with the earlier ones that weren't named.
   Those whose totals are too large to count come first.
@@ -51,8 +54,6 @@
 - That least fill counts a trough that another reagent needs, though not one that's fixed for
   another. So that much stock may still not be enough for a sheet.
 - A mistake in the reagent list counts even if its reagent isn't used.
-- The warning about a reagent that isn't listed is given once, also when there's no room. It isn't
-  in the sheet or the mail.
 - A trough type whose name has a semicolon can't be named in the reagent list.
 - An aspiration of 0 nL still takes its overage, and its reagent still gets a trough.
 - A schedule with no aspirations gets a sheet that leaves every trough empty.

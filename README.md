@@ -62,6 +62,22 @@ cut to `9`, or a row that's lost, gives a short fill with no warning.
 | 3 | The sheet wasn't mailed: nobody is on shift, the relay didn't take it, or printing it failed. |
 | 4 | The relay never confirmed the mail, so the operator may or may not have it. |
 
+## Warnings
+
+A slip that may or may not be a mistake gets a warning on standard error, also when there's no room.
+The operator gets the same words in the same order, under the sheet's title, printed and mailed:
+
+```text
+Deck setup sheet for schedule.csv
+
+Warning: deck.csv, line 2: "Bead" is fixed at A1, but the schedule doesn't use it
+Warning: schedule.csv, line 3: "Tris-HCl" isn't in the reagent list
+
+Position  Reagent   Trough       Fill (nL)  Fill (mL)  Capacity (mL)  Overage (nL)
+```
+
+A warning changes no position, fill or exit code.
+
 ## Fixing a reagent's position
 
 If the robot's method draws a reagent from a set position, say so in the deck's `reagent` column,
@@ -70,8 +86,8 @@ schedule's `b1` is the deck's `B1`. The other reagents are placed among the posi
 A column with any other heading, such as `reagents`, is ignored and fixes nothing.
 
 - A fixed reagent is never moved. If its own trough can't hold its fill, it won't fit.
-- If the deck fixes a reagent that the schedule doesn't use, its trough is left empty, and a line on
-  standard error says so.
+- If the deck fixes a reagent that the schedule doesn't use, its trough is left empty, with a
+  warning.
 - These are mistakes, in one file or across the two: a reagent at two positions, two reagents at one
   position, a position that the deck doesn't have, and two spellings of one reagent. A mistake is
   reported before any lack of room.
@@ -86,7 +102,7 @@ required, and a blank cell in the last three says nothing.
 - `troughs` has the only types that it may go in, as in `Low profile;Deep`.
 - `stock_nl` is how much you have. The fill, dead volume included, may equal it but not exceed it.
 - A listed reagent that the schedule doesn't use is passed over. A scheduled one that isn't listed
-  gets `--overage-nl` and no limits, and a line on standard error names it.
+  gets `--overage-nl` and no limits, and a warning names it.
 - These are mistakes: a reagent that's listed twice, two spellings of one reagent here or across the
   files, a trough type that's unknown or empty, and a volume that isn't a whole number from 0 up.
 
@@ -151,6 +167,8 @@ The command:
   unless planning succeeded.
 - The sheet is printed before it's mailed. The mail's plain part is that same text, and its HTML
   part is that text in a `<pre>` element.
+- Each warning that the command has given by then is on the sheet. Their order and their place on it
+  are only tested.
 - The mail has one recipient: the operator whom the roster file has on shift at the clock's time.
   If any shift covers that time, one is found. It's the one that began last, and of those, the first
   that's listed.
@@ -175,7 +193,7 @@ passing the check for a letter or a digit.
 - The sheet's title, headings and closing advice, and that it says nothing more. Generated runs'
   sheets are read back, and checked against a model that follows the run a channel at a time.
 - The messages and exit codes 1 to 4. That includes a refusal's reasons, that it names every reagent
-  that's left out, and the warnings about a fixed reagent that isn't used and one that isn't listed.
+  that's left out, which warnings are given, and that they change nothing else.
 - That the chosen troughs waste the least dead volume, how ties are settled, and just which reagents
   a refusal names, against a search of every layout.
 - Mailing, against a simulated relay and a real one on the loopback address. That covers refusals,

@@ -84,14 +84,14 @@ claim before plan.round_fills(stations, needs, pour_step) {
     }
 }
 
-claim before Sheet.new(_, stations, needs) {
+claim before Sheet.new(_, stations, needs, _) {
   any plan.round_fills(_, planned_needs, _) returned rounded {
     stations == rounded and identical(needs, planned_needs)
   }
 }
 
 // No trough goes to a mere mark, such as a ditto mark that stands for the reagent above it.
-claim before Sheet.new(_, stations, _) {
+claim before Sheet.new(_, stations, _, _) {
   every station in stations {
     if station.pour is some(pour) { has_letter_or_digit(pour.reagent) }
   }
@@ -99,7 +99,7 @@ claim before Sheet.new(_, stations, _) {
 
 // Nothing but that sheet is printed, and it's printed before it's mailed.
 claim before io.write_stdout(text) {
-  any Sheet.new(_, _, _) returned made { text == made.text }
+  any Sheet.new(_, _, _, _) returned made { text == made.text }
 }
 
 claim before Mailer.send(_, sent, _) {
@@ -168,6 +168,16 @@ data Stop { outcome: Outcome, reasons: List<Text> }
 
 fn stop(outcome: Outcome, take reason: Text) -> Stop { Stop { outcome, reasons: [reason] } }
 
+spec fn has_all_that_was_said(warnings: [Text]) -> Bool {
+  every say(message) returned _ { warnings.has(message) }
+}
+
+// Says it at once, in case the run is refused, and keeps it for the sheet.
+fn warn(edit warnings: List<Text>, take warning: Text) {
+  say(warning)
+  warnings.push(warning)
+}
+
 fn load<T: Owned>(file: cli.File, parse: fn(Str) -> T fails BadRow) -> T {
   text = io.read_text(file.path()) catch e { fail stop(:bad_input, "{e.unquoted()}") }
   parse(text) catch bad {
@@ -186,6 +196,7 @@ fn Options.locate(self, origin: Origin) -> Text {
 }
 
 fn make_sheet(options: Options) -> Sheet {
+  var warnings = List<Text>()
   steps = load(options.schedule, inputs.parse_schedule)
   troughs = load(options.troughs, inputs.parse_troughs)
   layout = load(options.deck, text => inputs.parse_deck(text, troughs))
@@ -204,12 +215,17 @@ fn make_sheet(options: Options) -> Sheet {
 
   // These come before any refusal, since such a slip may be what took the room.
   for fix in fixing.unused(layout.mentions, steps.mentions) {
-    place = options.locate(fix.origin)
-    say("{place}: \"{fix.reagent}\" is fixed at {fix.position}, but the schedule doesn't use it")
+    invariant has_all_that_was_said(warnings)
+
+    slip = "\"{fix.reagent}\" is fixed at {fix.position}, but the schedule doesn't use it"
+    warn(edit warnings, "{options.locate(fix.origin)}: {slip}")
   }
 
   for mention in needs.unlisted(steps.mentions) {
-    say("{options.locate(mention.origin)}: \"{mention.reagent}\" isn't in the reagent list")
+    invariant has_all_that_was_said(warnings)
+
+    slip = "\"{mention.reagent}\" isn't in the reagent list"
+    warn(edit warnings, "{options.locate(mention.origin)}: {slip}")
   }
 
   stations = plan.set_up(steps.aspirations, deck, needs) catch refusal {
@@ -217,7 +233,7 @@ fn make_sheet(options: Options) -> Sheet {
   }
 
   rounded = plan.round_fills(stations, needs, options.pour_step_nl)
-  Sheet.new(printf.replace_control_chars("{options.schedule.path()}"), rounded, needs)
+  Sheet.new(printf.replace_control_chars("{options.schedule.path()}"), rounded, needs, warnings)
 }
 
 fn print(setup: Sheet) {

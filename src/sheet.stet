@@ -81,7 +81,8 @@ fn describe_overage(needs: Needs) -> Text {
 // A file's name may have a line break, so this escapes it, in the same way as standard error does.
 pub fn warning_line(warning: Str) -> Text { "Warning: {system.unquoted_line(warning)}\n" }
 
-pub fn Sheet.new(schedule_name: Str, stations: [Station], needs: Needs) -> Sheet {
+pub fn Sheet.new(schedule_name: Str, stations: [Station], needs: Needs, warnings: [Text]) -> Sheet {
+  claim every warning in warnings { result.text.contains(warning_line(warning)) }
   claim result.text.contains(
     unicode.format_table([headings(needs)] + pour_rows(stations, needs), alignments)
   )
@@ -92,6 +93,8 @@ pub fn Sheet.new(schedule_name: Str, stations: [Station], needs: Needs) -> Sheet
   title = "Deck setup sheet for {schedule_name}"
   unused = empty_positions(stations)
   var text = "{title}\n\n"
+  for warning in warnings { text += warning_line(warning) }
+  if not warnings.is_empty() { text += "\n" }
   text += unicode.format_table([headings(needs)] + pour_rows(stations, needs), alignments)
   if not unused.is_empty() { text += "\nLeave empty: {unused.join(", ")}\n" }
   text += "\nPour at least the fill, and no more than the capacity. Each fill covers the\n"

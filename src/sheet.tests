@@ -10,7 +10,7 @@ fn station(position: Str, take pour: Pour?) -> Station {
 // The lines between the title and the closing advice.
 fn instructions(stations: [Station]) -> Text {
   (before_advice, _) =
-    Sheet.new("run.csv", stations, Needs { overage: 0 }).text.cut_text("\n\nPour at least")
+    Sheet.new("run.csv", stations, Needs { overage: 0 }, []).text.cut_text("\n\nPour at least")
   before_advice.trim_prefix("Deck setup sheet for run.csv\n\n")
 }
 
@@ -49,7 +49,7 @@ test "with nothing to pour, every trough is left empty" {
 }
 
 test "the overage is given exactly" {
-  expect Sheet.new("run.csv", [], Needs { overage: 1_234 }).text
+  expect Sheet.new("run.csv", [], Needs { overage: 1_234 }, []).text
     .contains(" 1,234 nL of overage per channel")
 }
 
@@ -59,7 +59,7 @@ test "with a list, each row gives its reagent's overage" {
     station("A2", Pour { reagent: "Enzyme", fill: 2_001 }),
   ]
   needs = Needs { overage: 1_234, list: Map.of_pairs([("Enzyme", Listing { overage: 0 })]) }
-  expect Sheet.new("run.csv", stations, needs).text == """
+  expect Sheet.new("run.csv", stations, needs, []).text == """
     Deck setup sheet for run.csv
 
     Position  Reagent  Trough   Fill (nL)  Fill (mL)  Capacity (mL)  Overage (nL)
