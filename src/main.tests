@@ -1055,6 +1055,38 @@ test "ditto marks in a column of notes can't take a reagent off the sheet" with 
   })
 }
 
+const cut_short = "there's no line break at the end, so it may be cut short"
+
+test "a schedule that's cut short is read as it stands, with a warning" with scenarios {
+  in_lab(() => {
+    instructions = """
+      Position  Reagent  Trough       Fill (nL)  Fill (mL)  Capacity (mL)
+      A2        Ethanol  Low profile  3,018,000   3.018000      25.000000
+
+      Leave empty: A1, B1, B2
+      """
+    expect run_with("{schedule_header}Ethanol,200000,9", plain_deck)
+      == warned(["schedule.csv: {cut_short}"], sheet_with(instructions))
+  })
+}
+
+test "trough types that are cut short are read as they stand, with a warning" with scenarios {
+  in_lab(() => {
+    write_file(
+      "troughs.csv",
+      "trough,capacity_nl,dead_volume_nl\nLow profile,25000000,1200000\nDeep,100000000,4000",
+    )
+    instructions = """
+      Position  Reagent  Trough   Fill (nL)  Fill (mL)  Capacity (mL)
+      A1        Ethanol  Deep    38,596,000  38.596000     100.000000
+
+      Leave empty: A2, B1, B2
+      """
+    expect run_with("{schedule_header}Ethanol,400000,96\n", plain_deck)
+      == warned(["troughs.csv: {cut_short}"], sheet_with(instructions))
+  })
+}
+
 test "a ditto mark in the schedule isn't taken for a reagent" with scenarios {
   ditto = each(`""""`, "\u{201d}", "\u{3003}")
   in_lab(() => {
