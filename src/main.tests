@@ -1087,6 +1087,44 @@ test "trough types that are cut short are read as they stand, with a warning" wi
   })
 }
 
+test "wherever in a line a file is cut, there's a warning, and it changes nothing else"
+    with scenarios {
+  files: List<(Str, Text)> = [
+    ("schedule.csv", "{positions_header}Beads,45000,96,B1\nWash,400000,96,\n"),
+    ("deck.csv", deck_fixing(["", "", "", "Dye"])),
+    ("troughs.csv", "trough,capacity_nl,dead_volume_nl\nLow profile,9,1\nDeep,100000000,4000000\n"),
+    ("reagents.csv", "{reagents_header}Beads,5000,,\nWash,,Deep,50000000\n"),
+  ]
+  (name, typed) = files[each(0..4)]
+  whole = typed.replace("\n", each("\n", "\r\n"))
+  warning = "{name}: {cut_short}\n"
+  in_lab(() => {
+    for (file, text) in files { write_file(file, text) }
+    for size in 0..=whole.size {
+      cut = whole[..size]
+      if cut.ends_with("\n") { continue }
+      write_file(name, "{cut}\n")
+      ended = run_command("{command} --reagents reagents.csv --no-mail")
+      expect not ended.stderr.contains(cut_short)
+
+      write_file(name, cut)
+      result = run_command("{command} --reagents reagents.csv --no-mail")
+      expect result.exit_code == ended.exit_code
+      expect result.stderr == "deck-sheet: {warning}{ended.stderr}"
+      expect result.stdout.contains("\n\nWarning: {warning}") == (result.exit_code == 0)
+      expect result.stdout.replace("Warning: {warning}", "").replace("\n\n\n", "\n\n")
+        == ended.stdout
+    }
+  })
+}
+
+test "the roster needn't end with a line break" with scenarios {
+  in_lab(() => {
+    write_file("roster.csv", roster_header + shift_row("Ben", -1h, 7h).trim_end())
+    expect run_command(command) == CommandResult { stdout: example_sheet, stderr: mailed_to_ben }
+  })
+}
+
 test "a ditto mark in the schedule isn't taken for a reagent" with scenarios {
   ditto = each(`""""`, "\u{201d}", "\u{3003}")
   in_lab(() => {
