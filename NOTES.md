@@ -43,8 +43,10 @@
   reagent in order gets the least dead volume, and then the earliest deck row, that such a layout
   still allows. So changing a schedule can move the reagents that aren't fixed.
 - A fixed position goes to no other reagent, even if its own doesn't fit there.
-- Warnings about fixed reagents that aren't used come before those about reagents that aren't
-  listed, and each reagent gets one of a kind at most.
+- Warnings about whole files come first: the schedule, the troughs, the deck and then the list. Next
+  are the fixed reagents that aren't used, and then those that aren't listed, each named once.
+- A file that may be cut short gets its warning as it's read, so also before a mistake that the cut
+  may have caused. A lone carriage return isn't a line break.
 - A control character in a warning is escaped, in the same way on the sheet and on standard error.
 - Only the first mistake is reported. If it's between two rows, the message gives both lines.
 - A refusal names each reagent that can't be placed along with the earlier ones that weren't named.

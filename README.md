@@ -51,9 +51,6 @@ A reagent's name must have a letter or a digit, of any script, so a ditto mark i
 schedule, the deck or the reagent list. A word such as `ditto` still counts as a name, and gets a
 trough of its own.
 
-A schedule is read as it stands, and the command can't tell if it was cut short. A last `96` that's
-cut to `9`, or a row that's lost, gives a short fill with no warning.
-
 | Exit code | Meaning |
 |-|-|
 | 0 | The relay accepted the mail, or with `--no-mail`, the sheet was printed. |
@@ -76,7 +73,12 @@ Warning: schedule.csv, line 3: "Tris-HCl" isn't in the reagent list
 Position  Reagent   Trough       Fill (nL)  Fill (mL)  Capacity (mL)  Overage (nL)
 ```
 
-A warning changes no position, fill or exit code.
+A warning changes no position, fill or exit code. You get one for each of these:
+
+- A fixed reagent that the schedule doesn't use, and a scheduled one that isn't in the reagent list.
+- A schedule, deck, troughs file or reagent list that doesn't end with a line break. It's read as it
+  stands, but may be cut short, as with a last `96` cut to `9`. A file that's cut just after a line
+  break can't be noticed, so its lost rows can give a short fill with no warning.
 
 ## Fixing a reagent's position
 

@@ -185,6 +185,23 @@ fn load<T: Owned>(file: cli.File, parse: fn(Str) -> T fails BadRow) -> T {
   }
 }
 
+// A last cell that's cut short may still be a number or a name, and this is the only sign of it.
+// The warning comes before any mistake, since the cut may be the cause.
+fn load_noting_cut<T: Owned>(
+  file: cli.File,
+  edit warnings: List<Text>,
+  parse: fn(Str) -> T fails BadRow,
+) -> T {
+  load(file, text => {
+    if not text.ends_with("\n") {
+      slip = "there's no line break at the end, so it may be cut short"
+      warn(edit warnings, "{file.path()}: {slip}")
+    }
+
+    parse(text)
+  })
+}
+
 fn Options.locate(self, origin: Origin) -> Text {
   file = match origin.file {
     :deck => @deck
@@ -197,12 +214,12 @@ fn Options.locate(self, origin: Origin) -> Text {
 
 fn make_sheet(options: Options) -> Sheet {
   var warnings = List<Text>()
-  steps = load(options.schedule, inputs.parse_schedule)
-  troughs = load(options.troughs, inputs.parse_troughs)
-  layout = load(options.deck, text => inputs.parse_deck(text, troughs))
+  steps = load_noting_cut(options.schedule, edit warnings, inputs.parse_schedule)
+  troughs = load_noting_cut(options.troughs, edit warnings, inputs.parse_troughs)
+  layout = load_noting_cut(options.deck, edit warnings, text => inputs.parse_deck(text, troughs))
   var needs = Needs { overage: options.overage_nl }, mentions = layout.mentions + steps.mentions
   if options.reagents is some(file) {
-    listed = load(file, text => inputs.parse_reagents(text, troughs))
+    listed = load_noting_cut(file, edit warnings, text => inputs.parse_reagents(text, troughs))
     needs.list = listed.list
     mentions += listed.mentions
   }

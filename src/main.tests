@@ -148,7 +148,7 @@ test "a refusal names each reagent that won't fit, and says why" with scenarios 
   in_lab(() => {
     write_file(
       "schedule.csv",
-      "{schedule_header}a,500000,96\nb,400000,96\nc,300000,96\nd,998001,96",
+      "{schedule_header}a,500000,96\nb,400000,96\nc,300000,96\nd,998001,96\n",
     )
     expect run_command(command) == stopped(1, [
       "\"d\" won't fit: the run draws 96,000,096 nL of it, and no trough holds more than "
@@ -157,11 +157,11 @@ test "a refusal names each reagent that won't fit, and says why" with scenarios 
         + "is needed for another reagent",
     ])
 
-    write_file("schedule.csv", "{schedule_header}a,9223372036854775807,8")
+    write_file("schedule.csv", "{schedule_header}a,9223372036854775807,8\n")
     expect run_command(command)
       == stopped(1, ["\"a\" won't fit: the run draws more than 9,223,372,036,854,775,807 nL of it"])
 
-    write_file("schedule.csv", "{schedule_header}a,1,1")
+    write_file("schedule.csv", "{schedule_header}a,1,1\n")
     write_file("deck.csv", "position,trough\n")
     expect run_command(command)
       == stopped(1, ["\"a\" won't fit: the run draws 2,001 nL of it, and the deck has no troughs"])
@@ -226,6 +226,7 @@ test "reagents go where the schedule says, and each still has one fill" with sce
       Ethanol,200000,96,
       Elution,30000,96,A2
       Elution,30000,8,A2
+
       """
     instructions = """
       Position  Reagent  Trough        Fill (nL)  Fill (mL)  Capacity (mL)
@@ -366,6 +367,7 @@ const lab_troughs = """
   Deep,100000000,4000000
   Deep PP,100000000,5000000
   Strip,2400000,80000
+
   """
 
 // Prints the sheet for these rows of a schedule, this deck, and these rows of a reagent list.
@@ -480,6 +482,7 @@ test "a library prep gets each reagent's own overage, trough type and stock" wit
       Ethanol 80%,400000,96
       Elution buffer,60000,96
       DMSO,20000,96
+
       """
     deck = """
       position,trough
@@ -491,6 +494,7 @@ test "a library prep gets each reagent's own overage, trough type and stock" wit
       B3,Low profile
       C1,Strip
       C2,Strip
+
       """
     listings = """
       Beads,5000,,
@@ -501,6 +505,7 @@ test "a library prep gets each reagent's own overage, trough type and stock" wit
       Ligation mix,500,,2000000
       PCR mix,500,,3000000
       Proteinase K,1000,Strip,0
+
       """
     instructions = """
       Position  Reagent         Trough        Fill (nL)  Fill (mL)  Capacity (mL)  Overage (nL)
@@ -920,7 +925,7 @@ fn write_schedule_fixing(fixes: [Fix], draws: [Draw]) -> List<Fix> {
     written.push(fix)
   }
 
-  write_file("schedule.csv", positions_header + rows.join("\n"))
+  write_file("schedule.csv", positions_header + rows.map(row => "{row}\n").join(""))
   written
 }
 
@@ -1046,6 +1051,7 @@ test "ditto marks in a column of notes can't take a reagent off the sheet" with 
         Ethanol,200000,96,keep cold
         Enzyme,5000,96,"
         Beads,45000,96,"
+
         """,
     )
     expect run_command(command) == stopped(2, [
