@@ -1131,6 +1131,30 @@ test "the roster needn't end with a line break" with scenarios {
   })
 }
 
+test "a heading that's nearly right is still ignored, with a warning" with scenarios {
+  (schedule, deck, warning): (Text, Text, Str) = each(
+    (
+      "{schedule_header}Beads,45000,96\n",
+      deck_fixing(["Beads", "", "", ""]).replace("reagent", " Reagents"),
+      `deck.csv: column "Reagents" is ignored: did you mean "reagent"?`,
+    ),
+    (
+      "step,reagent,volume_per_channel_nl,channels,deck position\nbind,Beads,45000,96,A1\n",
+      plain_deck,
+      `schedule.csv: column "deck position" is ignored: did you mean "position"?`,
+    ),
+  )
+  in_lab(() => {
+    instructions = """
+      Position  Reagent  Trough       Fill (nL)  Fill (mL)  Capacity (mL)
+      A2        Beads    Low profile  5,712,000   5.712000      25.000000
+
+      Leave empty: A1, B1, B2
+      """
+    expect run_with(schedule, deck) == warned([warning], sheet_with(instructions))
+  })
+}
+
 test "a ditto mark in the schedule isn't taken for a reagent" with scenarios {
   ditto = each(`""""`, "\u{201d}", "\u{3003}")
   in_lab(() => {
