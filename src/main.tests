@@ -1155,6 +1155,51 @@ test "a heading that's nearly right is still ignored, with a warning" with scena
   })
 }
 
+// An extra column's heading, with the optional column that it's close to, if any.
+table Heading | typed: Str           | shown: Str           | close_to: Str {
+  plural      | "Reagents"           | "Reagents"           | "reagent"
+  prefixed    | "\t FIXED_REAGENT "  | "FIXED_REAGENT"      | "reagent"
+  hyphenated  | "rea\u{ad}gent name" | "rea\u{ad}gent name" | "reagent"
+  padded      | "\u{a0}Position 2 "  | "Position 2"         | "position"
+  two_lines   | "\"deck\nposition\"" | `deck\x0aposition`   | "position"
+  inside      | "composition"        | "composition"        | "position"
+  two_words   | "store agent"        | ""                   | ""
+  slot        | "slot"               | ""                   | ""
+}
+
+// Adds these columns to each line of the file, with `cell` under each heading.
+fn with_columns(file: Str, headings: [Str], cell: Str) -> Text {
+  var text = ""
+  for at, line in file.lines() {
+    text += line + headings.map(heading => ",{if at == 0 { heading } else { cell }}").join("")
+    text += "\n"
+  }
+
+  text
+}
+
+test "each heading that's close to a missing column gets a warning, and nothing else changes" (
+  drawn: List<Heading>,
+) with scenarios {
+  headings = Set.of(drawn).keys()
+  schedule: Text = each(beads_and_ethanol, with_columns(beads_and_ethanol, ["position"], ""))
+  deck: Text = each(plain_deck, deck_fixing(["", "", "", ""]))
+  var warnings = List<Text>()
+  for (name, file, column) in [("schedule", schedule, "position"), ("deck", deck, "reagent")] {
+    for heading in headings {
+      if heading.close_to != column or file.contains(column) { continue }
+      warnings.push("{name}.csv: column \"{heading.shown}\" is ignored: did you mean \"{column}\"?")
+    }
+  }
+
+  in_lab(() => {
+    plain = run_with(schedule, deck)
+    typed = headings.map(heading => heading.typed)
+    expect run_with(with_columns(schedule, typed, "B1"), with_columns(deck, typed, "Beads"))
+      == if warnings.is_empty() { plain } else { warned(warnings, plain.stdout) }
+  })
+}
+
 test "a ditto mark in the schedule isn't taken for a reagent" with scenarios {
   ditto = each(`""""`, "\u{201d}", "\u{3003}")
   in_lab(() => {
