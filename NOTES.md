@@ -47,6 +47,8 @@
   are the fixed reagents that aren't used, and then those that aren't listed, each named once.
 - A file that may be cut short gets its warning as it's read, so also before a mistake that the cut
   may have caused. A lone carriage return isn't a line break.
+- A file's warnings about headings come once it has been read without a mistake, in the header's
+  order. Invisible characters in a heading don't hide `reagent` or `position`.
 - A control character in a warning is escaped, in the same way on the sheet and on standard error.
 - Only the first mistake is reported. If it's between two rows, the message gives both lines.
 - A refusal names each reagent that can't be placed along with the earlier ones that weren't named.

@@ -79,13 +79,16 @@ A warning changes no position, fill or exit code. You get one for each of these:
 - A schedule, deck, troughs file or reagent list that doesn't end with a line break. It's read as it
   stands, but may be cut short, as with a last `96` cut to `9`. A file that's cut just after a line
   break can't be noticed, so its lost rows can give a short fill with no warning.
+- If the deck has no `reagent` column, each heading that contains `reagent` in any case, such as
+  `Reagents`. The same goes for the schedule's `position`, as with `deck position`. The column is
+  still ignored. Other headings, such as `slot`, get no warning.
 
 ## Fixing a reagent's position
 
 If the robot's method draws a reagent from a set position, say so in the deck's `reagent` column,
 the schedule's `position` column, or both. One cell is enough, and a blank one says nothing. The
 schedule's `b1` is the deck's `B1`. The other reagents are placed among the positions that are left.
-A column with any other heading, such as `reagents`, is ignored and fixes nothing.
+A column with any other heading is ignored and fixes nothing, though some get a warning.
 
 - A fixed reagent is never moved. If its own trough can't hold its fill, it won't fit.
 - If the deck fixes a reagent that the schedule doesn't use, its trough is left empty, with a

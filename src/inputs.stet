@@ -4,8 +4,8 @@ import ./deck { Deck, Slot, Trough }
 import ./fixing { Mention, Origin }
 import ./reagents { Limits, Listing }
 import ./rows {
-  BadRow, Name, NameOrBlank, Reagent, ReagentOrBlank, VolumeOrBlank, each_row, has_letter_or_digit,
-  looks_blank, name_in, spelled_twice, spelling_key, volume_in,
+  BadRow, Name, NameOrBlank, NearMiss, Reagent, ReagentOrBlank, VolumeOrBlank, each_row,
+  has_letter_or_digit, looks_blank, name_in, spelled_twice, spelling_key, volume_in,
 }
 import ./schedule { Aspiration, Channels }
 import ./units { Nanolitres }
@@ -28,10 +28,14 @@ data ListingRow is csv.Csv {
 }
 
 // `mentions` has each reagent's first row, and the first that gives it each position.
-pub data ScheduleFile { aspirations: List<Aspiration>, mentions: List<Mention> }
+pub data ScheduleFile {
+  aspirations: List<Aspiration>,
+  mentions: List<Mention>,
+  near_misses: List<NearMiss>,
+}
 
 // Nothing is fixed in `deck` yet. `mentions` has each row that gives a reagent.
-pub data DeckFile { deck: Deck, mentions: List<Mention> }
+pub data DeckFile { deck: Deck, mentions: List<Mention>, near_misses: List<NearMiss> }
 
 // `mentions` has each row. Their spellings haven't been compared yet.
 pub data ReagentsFile { list: Map<Text, Listing>, mentions: List<Mention> }
@@ -60,7 +64,7 @@ pub fn parse_schedule(text: Str) -> ScheduleFile {
 
   var schedule = List<Aspiration>(), mentions = List<Mention>(), spellings = Map<Text, Text>()
   var said = Set<(Text, Text)>()
-  each_row<AspirationRow>(text, optional: ["position"], (line, row) => {
+  near_misses = each_row<AspirationRow>(text, optional: ["position"], (line, row) => {
     invariant every each in schedule { spellings.get(spelling_key(each.reagent)) == each.reagent }
     invariant every _, name in spellings {
       any mention in mentions { mention.reagent == name }
@@ -95,13 +99,13 @@ pub fn parse_schedule(text: Str) -> ScheduleFile {
     })
   })
 
-  ScheduleFile { aspirations: schedule, mentions }
+  ScheduleFile { aspirations: schedule, mentions, near_misses }
 }
 
 // Returns the trough types by their spelling keys.
 pub fn parse_troughs(text: Str) -> Map<Text, Trough> {
   var troughs = Map<Text, Trough>()
-  each_row<TroughRow>(text, (line, row) => {
+  _ = each_row<TroughRow>(text, (line, row) => {
     key = spelling_key(row.trough)
     if troughs.has(key) {
       fail BadRow { line, problem: "trough \"{row.trough}\" is listed twice" }
@@ -134,7 +138,7 @@ pub fn parse_deck(text: Str, troughs: Map<Text, Trough>) -> DeckFile {
   }
 
   var deck = Deck.new(), mentions = List<Mention>(), positions = Set<Text>()
-  each_row<SlotRow>(text, optional: ["reagent"], (line, row) => {
+  near_misses = each_row<SlotRow>(text, optional: ["reagent"], (line, row) => {
     invariant every slot in deck.slots { positions.has(spelling_key(slot.position)) }
     invariant deck.slots.all_distinct(slot => spelling_key(slot.position))
 
@@ -150,7 +154,7 @@ pub fn parse_deck(text: Str, troughs: Map<Text, Trough>) -> DeckFile {
     }
   })
 
-  DeckFile { deck, mentions }
+  DeckFile { deck, mentions, near_misses }
 }
 
 // Returns the types that a cell names, as the troughs file spells them, or none if it's blank.
@@ -178,7 +182,7 @@ pub fn parse_reagents(text: Str, troughs: Map<Text, Trough>) -> ReagentsFile {
   }
 
   var list = Map<Text, Listing>(), mentions = List<Mention>()
-  each_row<ListingRow>(text, (line, row) => {
+  _ = each_row<ListingRow>(text, (line, row) => {
     invariant every reagent, _ in list {
       any mention in mentions { mention.reagent == reagent }
     }

@@ -9,7 +9,7 @@ import ./inputs
 import ./plan { PourStep }
 import ./reagents { Needs }
 import ./roster
-import ./rows { BadRow, has_letter_or_digit }
+import ./rows { BadRow, NearMiss, has_letter_or_digit }
 import ./sheet { Sheet }
 import ./units { Nanolitres }
 
@@ -202,6 +202,13 @@ fn load_noting_cut<T: Owned>(
   })
 }
 
+fn warn_of_headings(edit warnings: List<Text>, file: cli.File, near_misses: [NearMiss]) {
+  for miss in near_misses {
+    slip = "column \"{miss.heading}\" is ignored: did you mean \"{miss.column}\"?"
+    warn(edit warnings, "{file.path()}: {slip}")
+  }
+}
+
 fn Options.locate(self, origin: Origin) -> Text {
   file = match origin.file {
     :deck => @deck
@@ -215,8 +222,10 @@ fn Options.locate(self, origin: Origin) -> Text {
 fn make_sheet(options: Options) -> Sheet {
   var warnings = List<Text>()
   steps = load_noting_cut(options.schedule, edit warnings, inputs.parse_schedule)
+  warn_of_headings(edit warnings, options.schedule, steps.near_misses)
   troughs = load_noting_cut(options.troughs, edit warnings, inputs.parse_troughs)
   layout = load_noting_cut(options.deck, edit warnings, text => inputs.parse_deck(text, troughs))
+  warn_of_headings(edit warnings, options.deck, layout.near_misses)
   var needs = Needs { overage: options.overage_nl }, mentions = layout.mentions + steps.mentions
   if options.reagents is some(file) {
     listed = load_noting_cut(file, edit warnings, text => inputs.parse_reagents(text, troughs))

@@ -29,7 +29,7 @@ pub fn parse(text: Str) -> List<Shift> {
   }
 
   var shifts = List<Shift>()
-  each_row<ShiftRow>(text, (line, row) => {
+  _ = each_row<ShiftRow>(text, (line, row) => {
     invariant every shift in shifts { not has_invisible_char(shift.operator.address) }
 
     address = smtp.Address.parse_international(row.email)

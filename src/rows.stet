@@ -112,18 +112,31 @@ fn column_name(heading: Str, optional: [Str]) -> Text {
   if optional.has(key) { key } else { heading.trim().lower_ascii() }
 }
 
+// A heading that's ignored, but may have been meant for an optional column that the file lacks.
+pub data NearMiss { heading: Text, column: Text }
+
+fn near_misses_in(headings: [Text], optional: [Str]) -> List<NearMiss> {
+  missing = optional.filter(column => headings.all(each => column_name(each, optional) != column))
+  missing.flat_map(column => headings.filter_map(heading => {
+    // A key has no spaces, so that of a whole heading would find "reagent" in "store agent".
+    if not unicode.words(heading).any(word => spelling_key(word).contains(column)) { return none }
+    NearMiss { heading: unicode.trim(heading), column }
+  }))
+}
+
 // Passes each row to `handle`, with its line. Columns are found by name, and others are ignored.
-// The file may lack those in `optional`.
+// The file may lack those in `optional`. Returns the headings that may have been meant for them.
 pub fn each_row<T: csv.Csv + Owned>(
   text: Str,
   optional: [Str] = [],
   handle: fn(Int, take T) fails BadRow,
-) fails BadRow {
+) -> List<NearMiss> fails BadRow {
   {
     leniency = csv.Leniency { trim_around_quotes: true }
     tidied = csv.repair(with_blank_rows_emptied(text), ',', leniency)
     var reader = csv.named_reader(tidied, ',')
     refuse_joined_rows(reader.names, reader.line)
+    near_misses = near_misses_in(reader.names, optional)
     reader.rename_columns(heading => column_name(heading, optional))
     for column in csv.column_names<T>() {
       if not reader.names.has(column) and not optional.has(column) {
@@ -138,6 +151,8 @@ pub fn each_row<T: csv.Csv + Owned>(
       refuse_joined_rows(reader.row, reader.line)
       handle(reader.line, reader.decode<T>(options))
     }
+
+    near_misses
   } catch e {
     fail match e {
       BadRow(bad) => bad
