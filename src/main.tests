@@ -1200,6 +1200,27 @@ test "each heading that's close to a missing column gets a warning, and nothing 
   })
 }
 
+test "a schedule whose blank headings have spaces gets its sheet" with scenarios {
+  in_lab(() => {
+    schedule = """
+      reagent, , volume_per_channel_nl, , channels, position, target position
+      Beads, , 45000, , 96, A1, C3
+      β, , 10000, , 8, , C3
+      7, , 5000, , 8, , C3
+
+      """
+    instructions = """
+      Position  Reagent  Trough       Fill (nL)  Fill (mL)  Capacity (mL)
+      A1        Beads    Deep         8,512,000   8.512000     100.000000
+      A2        β        Low profile  1,296,000   1.296000      25.000000
+      B2        7        Low profile  1,256,000   1.256000      25.000000
+
+      Leave empty: B1
+      """
+    expect run_with(schedule, plain_deck) == CommandResult { stdout: sheet_with(instructions) }
+  })
+}
+
 test "a ditto mark in the schedule isn't taken for a reagent" with scenarios {
   ditto = each(`""""`, "\u{201d}", "\u{3003}")
   in_lab(() => {
