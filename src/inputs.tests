@@ -57,6 +57,7 @@ test "a blank row is ignored, wherever it is and however many cells it has" {
 test "a row of empty cells in quotes is blank too" {
   expect aspirations_in("{schedule_header}\"\",\" \",\"\"\n").is_empty()
   expect aspirations_in("{schedule_header},\"\n\",\n").is_empty()
+  expect aspirations_in("{schedule_header},\"\u{ad}\n\",\n").is_empty()
 }
 
 test "a row of empty cells in quotes isn't taken for the header, or refused for its length" {
@@ -70,6 +71,8 @@ table Spacing | typed: Str {
   space       | " "
   tab         | "\t"
   no_break    | "\u{a0}"
+  soft_hyphen | "\u{ad}"
+  direction   | "\u{200e}"
 }
 
 data BlankCell { spacing: Spacing, is_quoted: Bool, is_padded: Bool }
@@ -97,6 +100,18 @@ test "two columns can't have the same name" {
   expect parse_schedule(
     "reagent,volume_per_channel_nl,channels,Channels\na,5,1,96\n"
   ) fails BadRow { line: 1, problem: "two columns have the same name" }
+}
+
+test "blank headings hide no repeated one, and move no line's number" {
+  blanks = each(" , ,", "\"\n\",\"\n\",", "\u{ad},\" \r\n\",")
+  expect parse_schedule("\n{blanks}note,note,{schedule_header}") fails BadRow {
+    line: 2,
+    problem: "two columns have the same name",
+  }
+
+  header = "\n{blanks}\"a \"\"long\"\",\nnote\",{schedule_header}"
+  expect problem_in(() => { _ = parse_schedule("{header},,,a,5,8\n,,,a,5,0\n") })
+    == "{header.count("\n") + 2}: channels must be 1 or more"
 }
 
 test "every aspiration is read as it was written, whatever its size" (

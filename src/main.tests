@@ -1221,6 +1221,54 @@ test "a schedule whose blank headings have spaces gets its sheet" with scenarios
   })
 }
 
+table Blank       | typed: Str {
+  empty           | ""
+  space           | " "
+  tab             | "\t"
+  no_break        | "\u{a0}"
+  padded_no_break | " \u{a0}"
+  zero_width      | "\u{200b}"
+  soft_hyphen     | "\u{ad}"
+  direction_mark  | "\u{200e}"
+  byte_order_mark | "\u{feff}"
+  quoted          | ` " " `
+  line_break      | "\"\r\n\""
+}
+
+data BlankColumn { heading: Blank, at: Int where 0 <= it <= 5 }
+
+test "any number of blank headings, anywhere in any file, change nothing" (
+  columns: List<BlankColumn>,
+) with scenarios {
+  in_lab(() => {
+    write_file(
+      "reagents.csv",
+      "{reagents_header}Beads,0,,\nEthanol 80%,,Deep,\nElution buffer,,,\n",
+    )
+    plain = run_command("{command} --reagents reagents.csv")
+    expect plain.exit_code == 0
+    for name in ["schedule.csv", "deck.csv", "troughs.csv", "reagents.csv", "roster.csv"] {
+      file = read_file(name) else panic("the lab has that file")
+      var text = ""
+      for number, line in file.lines() {
+        var cells = line.split(',').list()
+        for column in columns + columns {
+          cells.insert(
+            min(column.at, cells.size),
+            if number == 0 { column.heading.typed } else { "x" },
+          )
+        }
+
+        text += "{cells.join(",")}\n"
+      }
+
+      write_file(name, text)
+    }
+
+    expect run_command("{command} --reagents reagents.csv") == plain
+  })
+}
+
 test "a ditto mark in the schedule isn't taken for a reagent" with scenarios {
   ditto = each(`""""`, "\u{201d}", "\u{3003}")
   in_lab(() => {
