@@ -29,6 +29,7 @@
 12. No sheet has a reagent whose name has neither a letter nor a digit.
 13. Every warning that I get for a sheet is on that sheet, printed and mailed, and no warning changes
     a position, a fill or the exit code.
+14. No file is refused for having blank headings.
 
 ## Other rules
 
@@ -64,10 +65,10 @@
 - Columns may be in any order and any case. Other columns are ignored, and so are blank rows, and
   ordinary spaces and tabs around a cell.
 - The deck's `reagent` and the schedule's `position` are also found if the heading has other spacing
-  or invisible characters. A cell in them, or in the reagent list, is blank if it has only spaces
-  and invisible characters.
+  or invisible characters.
+- In every file, a heading or a cell is blank if it has only spaces and invisible characters.
 - A file is refused if two of its columns have the same name, even ones that aren't used, or if a
-  row that isn't blank has more or fewer cells than the header. Any number of headings may be empty.
+  row that isn't blank has more or fewer cells than the header. Any number of headings may be blank.
 - A cell in quotes may have line breaks. But its row is refused if two of its lines have enough
   commas to be rows themselves, since that's how a stray quote or a ditto mark hides a row.
 - Reagent names that differ only in case, spacing, invisible characters or how an accent was typed

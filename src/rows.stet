@@ -76,7 +76,7 @@ pub fn spelled_twice(name: Str, first: Str) -> Text {
 
 // `typed` is a cell as the file has it, with any quotes.
 fn is_blank_cell(typed: Str) -> Bool {
-  (typed.trim().strip_prefix("\"")?.strip_suffix("\"") else typed).is_blank()
+  looks_blank(typed.trim().strip_prefix("\"")?.strip_suffix("\"") else typed)
 }
 
 // Empties each line that has only blank cells. The CSV reader would take one for the header, or
@@ -89,6 +89,21 @@ fn with_blank_rows_emptied(text: Str) -> Text {
   }
 
   kept
+}
+
+// The CSV reader only lets a heading repeat if it's empty, and checks that before it can rename
+// any. So this writes the header again, and keeps every row on the line where it was.
+fn with_blank_headings_emptied(text: Str) -> Text {
+  var reader = csv.reader(text, ',')
+  if not reader.next() { return text }
+  var writer = csv.Writer.for_programs(',')
+  writer.write_row(reader.row.map(heading => if looks_blank(heading) { "" } else { heading }))
+  top = "\n".repeat(reader.line - 1) + writer.take_text()
+
+  last_line = reader.line + reader.row.sum(heading => heading.count("\n"))
+  var rest: Str = text
+  for _ in 0..last_line { rest = rest.cut('\n').1 else "" }
+  top + "\n".repeat(last_line - top.count("\n")) + rest
 }
 
 // To a CSV reader, a stray quote mark, such as a ditto mark, starts a cell that runs on to the next
@@ -133,7 +148,7 @@ pub fn each_row<T: csv.Csv + Owned>(
 ) -> List<NearMiss> fails BadRow {
   {
     leniency = csv.Leniency { trim_around_quotes: true }
-    tidied = csv.repair(with_blank_rows_emptied(text), ',', leniency)
+    tidied = with_blank_headings_emptied(csv.repair(with_blank_rows_emptied(text), ',', leniency))
     var reader = csv.named_reader(tidied, ',')
     refuse_joined_rows(reader.names, reader.line)
     near_misses = near_misses_in(reader.names, optional)
@@ -147,7 +162,7 @@ pub fn each_row<T: csv.Csv + Owned>(
     options = csv.RecordOptions { allow_missing: optional, trim_cells: true }
     while reader.next() {
       // A blank row is still here if one of its cells has a line break.
-      if reader.row.all(cell => cell.is_blank()) { continue }
+      if reader.row.all(cell => looks_blank(cell)) { continue }
       refuse_joined_rows(reader.row, reader.line)
       handle(reader.line, reader.decode<T>(options))
     }
