@@ -204,6 +204,8 @@ fn load_noting_cut<T: Owned>(
 
 fn warn_of_headings(edit warnings: List<Text>, file: cli.File, near_misses: [NearMiss]) {
   for miss in near_misses {
+    invariant has_all_that_was_said(warnings)
+
     slip = "column \"{miss.heading}\" is ignored: did you mean \"{miss.column}\"?"
     warn(edit warnings, "{file.path()}: {slip}")
   }
