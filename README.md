@@ -172,8 +172,8 @@ The command:
   unless planning succeeded.
 - The sheet is printed before it's mailed. The mail's plain part is that same text, and its HTML
   part is that text in a `<pre>` element.
-- Each warning that the command has given by then is on the sheet. Their order and their place on it
-  are only tested.
+- The sheet has a line for each warning that was given before it's printed. That the line has the
+  same words as standard error, and is in the right place and order, is only tested.
 - The mail has one recipient: the operator whom the roster file has on shift at the clock's time.
   If any shift covers that time, one is found. It's the one that began last, and of those, the first
   that's listed.

@@ -51,6 +51,14 @@ awk 'BEGIN {
 sheet_with_list 60 > out
 test "$(awk '/^P[0-9].* 341,000 .* 2$/ && substr($1, 2) + $3 == 999' out | wc -l)" = 1000
 
+# With a list that's cut off after its headings, the sheet carries 1,001 warnings.
+printf 'reagent,overage_nl,troughs,stock_nl' > reagents.csv
+
+"$PROGRAM" schedule.csv --deck deck.csv --troughs troughs.csv --overage-nl 2 \
+  --reagents reagents.csv --no-mail > out 2> err
+test "$(wc -l < err)" = 1001
+test "$(sed -n 's/^Warning: /deck-sheet: /p' out)" = "$(cat err)"
+
 # With no overage, each needs 325,000 nL. That's rounded up, but for those with too little stock.
 awk 'BEGIN {
   print "reagent,overage_nl,troughs,stock_nl"
