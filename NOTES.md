@@ -27,8 +27,8 @@
 11. A fill whose next multiple of the step is above the capacity or the stock stays exact, with no
     warning.
 12. No sheet has a reagent whose name has neither a letter nor a digit.
-13. Every warning that I get for a sheet is on that sheet, printed and mailed, and no warning changes
-    a position, a fill or the exit code.
+13. Every warning that I get for a sheet is on that sheet, printed and mailed, and no warning
+    changes a position, a fill or the exit code.
 14. No file is refused for having blank headings.
 
 ## Other rules
@@ -50,7 +50,7 @@
   may have caused. A lone carriage return isn't a line break.
 - A file's warnings about headings come once it has been read without a mistake, in the header's
   order. Invisible characters in a heading don't hide `reagent` or `position`.
-- A control character in a warning is escaped, in the same way on the sheet and on standard error.
+- In a warning, any control character but a tab is escaped, on the sheet as on standard error.
 - Only the first mistake is reported. If it's between two rows, the message gives both lines.
 - A refusal names each reagent that can't be placed along with the earlier ones that weren't named.
   Those whose totals are too large to count come first.
