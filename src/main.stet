@@ -172,10 +172,14 @@ spec fn has_all_that_was_said(warnings: [Text]) -> Bool {
   every say(message) returned _ { warnings.has(message) }
 }
 
-// Says it at once, in case the run is refused, and keeps it for the sheet.
-fn warn(edit warnings: List<Text>, take warning: Text) {
-  say(warning)
-  warnings.push(warning)
+// Says them at once, in case the run is refused, and keeps them for the sheet.
+fn warn(edit warnings: List<Text>, more: [Text]) {
+  for warning in more {
+    invariant has_all_that_was_said(warnings)
+
+    say(warning)
+    warnings.push(warning)
+  }
 }
 
 fn load<T: Owned>(file: cli.File, parse: fn(Str) -> T fails BadRow) -> T {
@@ -186,6 +190,11 @@ fn load<T: Owned>(file: cli.File, parse: fn(Str) -> T fails BadRow) -> T {
 }
 
 // A last cell that's cut short may still be a number or a name, and this is the only sign of it.
+fn cut_warnings(file: cli.File, text: Str) -> List<Text> {
+  if text.ends_with("\n") { return [] }
+  ["{file.path()}: there's no line break at the end, so it may be cut short"]
+}
+
 // The warning comes before any mistake, since the cut may be the cause.
 fn load_noting_cut<T: Owned>(
   file: cli.File,
@@ -193,22 +202,15 @@ fn load_noting_cut<T: Owned>(
   parse: fn(Str) -> T fails BadRow,
 ) -> T {
   load(file, text => {
-    if not text.ends_with("\n") {
-      slip = "there's no line break at the end, so it may be cut short"
-      warn(edit warnings, "{file.path()}: {slip}")
-    }
-
+    warn(edit warnings, cut_warnings(file, text))
     parse(text)
   })
 }
 
-fn warn_of_headings(edit warnings: List<Text>, file: cli.File, near_misses: [NearMiss]) {
-  for miss in near_misses {
-    invariant has_all_that_was_said(warnings)
-
-    slip = "column \"{miss.heading}\" is ignored: did you mean \"{miss.column}\"?"
-    warn(edit warnings, "{file.path()}: {slip}")
-  }
+fn heading_warnings(file: cli.File, near_misses: [NearMiss]) -> List<Text> {
+  near_misses.map(miss => {
+    "{file.path()}: column \"{miss.heading}\" is ignored: did you mean \"{miss.column}\"?"
+  })
 }
 
 fn Options.locate(self, origin: Origin) -> Text {
@@ -224,10 +226,10 @@ fn Options.locate(self, origin: Origin) -> Text {
 fn make_sheet(options: Options) -> Sheet {
   var warnings = List<Text>()
   steps = load_noting_cut(options.schedule, edit warnings, inputs.parse_schedule)
-  warn_of_headings(edit warnings, options.schedule, steps.near_misses)
+  warn(edit warnings, heading_warnings(options.schedule, steps.near_misses))
   troughs = load_noting_cut(options.troughs, edit warnings, inputs.parse_troughs)
   layout = load_noting_cut(options.deck, edit warnings, text => inputs.parse_deck(text, troughs))
-  warn_of_headings(edit warnings, options.deck, layout.near_misses)
+  warn(edit warnings, heading_warnings(options.deck, layout.near_misses))
   var needs = Needs { overage: options.overage_nl }, mentions = layout.mentions + steps.mentions
   if options.reagents is some(file) {
     listed = load_noting_cut(file, edit warnings, text => inputs.parse_reagents(text, troughs))
@@ -242,25 +244,21 @@ fn make_sheet(options: Options) -> Sheet {
   }
 
   // These come before any refusal, since such a slip may be what took the room.
-  for fix in fixing.unused(layout.mentions, steps.mentions) {
-    invariant has_all_that_was_said(warnings)
+  warn(edit warnings, fixing.unused(layout.mentions, steps.mentions).map(fix => {
+    place = options.locate(fix.origin)
+    "{place}: \"{fix.reagent}\" is fixed at {fix.position}, but the schedule doesn't use it"
+  }))
 
-    slip = "\"{fix.reagent}\" is fixed at {fix.position}, but the schedule doesn't use it"
-    warn(edit warnings, "{options.locate(fix.origin)}: {slip}")
-  }
-
-  for mention in needs.unlisted(steps.mentions) {
-    invariant has_all_that_was_said(warnings)
-
-    slip = "\"{mention.reagent}\" isn't in the reagent list"
-    warn(edit warnings, "{options.locate(mention.origin)}: {slip}")
-  }
+  warn(edit warnings, needs.unlisted(steps.mentions).map(mention => {
+    "{options.locate(mention.origin)}: \"{mention.reagent}\" isn't in the reagent list"
+  }))
 
   stations = plan.set_up(steps.aspirations, deck, needs) catch refusal {
     fail Stop { outcome: :refused, reasons: sheet.why_refused(refusal, deck) }
   }
 
   rounded = plan.round_fills(stations, needs, options.pour_step_nl)
+  prove has_all_that_was_said(warnings)  // And Sheet.new gives each of them a line.
   Sheet.new(printf.replace_control_chars("{options.schedule.path()}"), rounded, needs, warnings)
 }
 
