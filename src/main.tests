@@ -1,7 +1,7 @@
 // These tests run the real main on a simulated machine.
 import server/scenarios {
-  CommandResult, checkpoint, mail_relay_address, read_file, run_command, set_certificate_problem,
-  set_peer, start_command, write_file,
+  CommandResult, OutgoingCall, checkpoint, mail_relay_address, read_file, run_command,
+  set_certificate_problem, set_peer, start_command, write_file,
 }
 
 const example_schedule: [u8] = embed "../example/schedule.csv"
@@ -10,8 +10,18 @@ const example_troughs: [u8] = embed "../example/troughs.csv"
 
 const schedule_header = "reagent,volume_per_channel_nl,channels\n"
 
-const command =
-  "schedule.csv --deck deck.csv --troughs troughs.csv --overage-nl 2000 --roster roster.csv"
+// The command line for the lab's files. The first two are their names.
+fn command(
+  schedule: Str = "schedule.csv",
+  deck: Str = "deck.csv",
+  overage: Int? = 2_000,
+  has_roster: Bool = true,
+) -> Text {
+  var line = "'{schedule}' --deck '{deck}' --troughs troughs.csv"
+  if overage is some(volume) { line += " --overage-nl {volume}" }
+  if has_roster { line += " --roster roster.csv" }
+  line
+}
 
 // The fills were worked out by hand:
 //   Ethanol 80%     2 * 96 * 202,000 + 4,000,000
@@ -64,27 +74,34 @@ fn in_lab_with(settings: [Str], scene: fn()) {
   )
 }
 
+// Standard error, once the command has said these things.
+fn said(messages: [Str]) -> Text { messages.map(message => "deck-sheet: {message}\n").join("") }
+
 fn stopped(exit_code: Int, reasons: [Str]) -> CommandResult {
-  CommandResult { exit_code, stderr: reasons.map(reason => "deck-sheet: {reason}\n").join("") }
+  CommandResult { exit_code, stderr: said(reasons) }
+}
+
+fn has_sheet(mail: OutgoingCall, sheet_text: Str) -> Bool {
+  mail.body.replace("\r\n", "\n").contains(sheet_text)
 }
 
 test "the sheet is printed, and mailed to the operator on shift alone" with scenarios {
   in_lab(() => {
     since = checkpoint()
-    expect run_command(command) == CommandResult { stdout: example_sheet, stderr: mailed_to_ben }
+    expect run_command(command()) == CommandResult { stdout: example_sheet, stderr: mailed_to_ben }
     expect since.outgoing_calls("MAIL").size == 1
     sent = since.outgoing_calls("MAIL ben@lab.example")[0]
     expect sent.header("subject") == "Deck setup sheet for schedule.csv"
     expect sent.header("from").contains("<robot@lab.example>")
-    expect sent.body.replace("\r\n", "\n").contains(example_sheet)
+    expect has_sheet(sent, example_sheet)
   })
 }
 
 test "--no-mail only prints, and mail is never skipped without it" with scenarios {
   in_lab(() => {
     since = checkpoint()
-    without_roster = command.replace(" --roster roster.csv", "")
-    expect run_command("{command} --no-mail") == CommandResult { stdout: example_sheet }
+    without_roster = command(has_roster: false)
+    expect run_command("{command()} --no-mail") == CommandResult { stdout: example_sheet }
     expect run_command("{without_roster} --no-mail") == CommandResult { stdout: example_sheet }
     expect run_command(without_roster).exit_code == 2
     expect since.outgoing_calls("MAIL").is_empty()
@@ -94,7 +111,7 @@ test "--no-mail only prints, and mail is never skipped without it" with scenario
 test "a refused schedule isn't mailed" with scenarios {
   in_lab(() => {
     since = checkpoint()
-    expect run_command(command.replace("2000", "2000000")).exit_code == 1
+    expect run_command(command(overage: 2_000_000)).exit_code == 1
     expect since.outgoing_calls("MAIL").is_empty()
   })
 }
@@ -105,7 +122,7 @@ test "a second either side of a handover, the sheet goes to whoever is on shift"
     shifts = [shift_row("Ann", -8h, handover), shift_row("Ben", handover, 8h)]
     write_file("roster.csv", roster_header + shifts.join(""))
     since = checkpoint()
-    expect run_command(command).exit_code == 0
+    expect run_command(command()).exit_code == 0
     expect since.outgoing_calls("MAIL").size == 1
     expect since.outgoing_calls("MAIL {address}").size == 1
   })
@@ -114,7 +131,7 @@ test "a second either side of a handover, the sheet goes to whoever is on shift"
 test "a sheet that can't be printed isn't mailed" with scenarios {
   in_lab(() => {
     since = checkpoint()
-    process = start_command(command)
+    process = start_command(command())
     process.close_output()
     expect process.wait_for_exit(1m) == 3
     expect process.stderr()
@@ -127,7 +144,7 @@ test "with nobody on shift, the sheet is only printed" with scenarios {
   in_lab(() => {
     write_file("roster.csv", roster_header + shift_row("Ann", -9h, -1h))
     since = checkpoint()
-    result = run_command(command)
+    result = run_command(command())
     expect since.outgoing_calls("MAIL").is_empty()
     expect result.exit_code == 3 and result.stdout == example_sheet
     expect result.stderr.starts_with("deck-sheet: the sheet wasn't mailed: nobody is on shift at ")
@@ -138,7 +155,7 @@ test "the sheet isn't mailed to an address that only looks like the operator's" 
   in_lab(() => {
     write_file("roster.csv", roster_header + shift_row("Ben", -1h, 7h).replace("@", "\u{200b}@"))
     since = checkpoint()
-    expect run_command(command)
+    expect run_command(command())
       == stopped(2, ["roster.csv, line 2: email has an invisible character: type it again"])
     expect since.outgoing_calls("MAIL").is_empty()
   })
@@ -150,7 +167,7 @@ test "a refusal names each reagent that won't fit, and says why" with scenarios 
       "schedule.csv",
       "{schedule_header}a,500000,96\nb,400000,96\nc,300000,96\nd,998001,96\n",
     )
-    expect run_command(command) == stopped(1, [
+    expect run_command(command()) == stopped(1, [
       "\"d\" won't fit: the run draws 96,000,096 nL of it, and no trough holds more than "
         + "96,000,000 nL above its dead volume",
       "\"c\" won't fit: the run draws 28,992,000 nL of it, and every trough that's large enough "
@@ -158,21 +175,37 @@ test "a refusal names each reagent that won't fit, and says why" with scenarios 
     ])
 
     write_file("schedule.csv", "{schedule_header}a,9223372036854775807,8\n")
-    expect run_command(command)
+    expect run_command(command())
       == stopped(1, ["\"a\" won't fit: the run draws more than 9,223,372,036,854,775,807 nL of it"])
 
     write_file("schedule.csv", "{schedule_header}a,1,1\n")
     write_file("deck.csv", "position,trough\n")
-    expect run_command(command)
+    expect run_command(command())
       == stopped(1, ["\"a\" won't fit: the run draws 2,001 nL of it, and the deck has no troughs"])
   })
 }
 
-// Prints the sheet for these two files, with the example's trough types.
-fn run_with(schedule: Str, deck: Str) -> CommandResult {
+// Writes these files, and prints their sheet without mailing it. With no `troughs`, the trough
+// types are the ones that the lab already has.
+fn run_with(
+  schedule: Str,
+  deck: Str,
+  troughs: Str? = none,
+  reagents: Str? = none,
+  overage: Int = 2_000,
+  pour_step: Int? = none,
+) -> CommandResult {
+  var line = "{command(overage: overage)} --no-mail"
   write_file("schedule.csv", schedule)
   write_file("deck.csv", deck)
-  run_command("{command} --no-mail")
+  if troughs is some(text) { write_file("troughs.csv", text) }
+  if reagents is some(text) {
+    write_file("reagents.csv", text)
+    line += " --reagents reagents.csv"
+  }
+
+  if pour_step is some(volume) { line += " --pour-step-nl {volume}" }
+  run_command(line)
 }
 
 // The example's deck, with these cells in a reagent column. They're for A1, A2, B1 and B2.
@@ -181,11 +214,14 @@ fn deck_fixing(cells: [Str; 4]) -> Text {
     + "B1,Deep,{cells[2]}\nB2,Low profile,{cells[3]}\n"
 }
 
+// What a sheet's closing advice says of the overage if there's a reagent list.
+const own_overages = "the overage shown"
+
 // A whole sheet, given the lines between its title and its closing advice.
-fn sheet_with(instructions: Str) -> Text {
+fn sheet_with(instructions: Str, overage: Str = "2,000 nL of overage") -> Text {
   "Deck setup sheet for schedule.csv\n\n{instructions}\n\n"
     + "Pour at least the fill, and no more than the capacity. Each fill covers the\n"
-    + "aspirations, 2,000 nL of overage per channel, and the dead volume.\n"
+    + "aspirations, {overage} per channel, and the dead volume.\n"
 }
 
 // A run that prints that sheet, with these warnings both on it and on standard error.
@@ -193,7 +229,7 @@ fn warned(warnings: [Str], sheet_text: Str) -> CommandResult {
   (title, some(rest)) = sheet_text.cut_text("\n\n") else panic("a blank line follows the title")
   CommandResult {
     stdout: "{title}\n\n{warnings.map(warning => "Warning: {warning}\n").join("")}\n{rest}",
-    stderr: warnings.map(warning => "deck-sheet: {warning}\n").join(""),
+    stderr: said(warnings),
   }
 }
 
@@ -370,31 +406,12 @@ const lab_troughs = """
 
   """
 
-// Prints the sheet for these rows of a schedule, this deck, and these rows of a reagent list.
-fn run_listed(
-  aspirations: Str,
-  deck: Str,
-  listings: Str,
-  overage: Int = 2_000,
-  options: Str = "",
-) -> CommandResult {
-  write_file("schedule.csv", "{schedule_header}{aspirations}")
-  write_file("deck.csv", deck)
-  write_file("troughs.csv", lab_troughs)
-  write_file("reagents.csv", "{reagents_header}{listings}")
-  run_command("{command.replace("2000", "{overage}")} --reagents reagents.csv --no-mail {options}")
-}
-
-fn listed_sheet_with(instructions: Str) -> Text {
-  sheet_with(instructions).replace("2,000 nL of overage", "the overage shown")
-}
-
 test "the overages are printed and mailed, and only an unlisted reagent is remarked on"
     with scenarios {
   in_lab(() => {
     write_file("reagents.csv", "{reagents_header}Beads,0,,\nUnused,1,,\nElution buffer,,,\n")
     warning = `schedule.csv, line 3: "Ethanol 80%" isn't in the reagent list`
-    expected = listed_sheet_with("""
+    instructions = """
       Warning: {warning}
 
       Position  Reagent         Trough        Fill (nL)  Fill (mL)  Capacity (mL)  Overage (nL)
@@ -403,11 +420,12 @@ test "the overages are printed and mailed, and only an unlisted reagent is remar
       B2        Elution buffer  Low profile   4,528,000   4.528000      25.000000         2,000
 
       Leave empty: B1
-      """)
+      """
+    expected = sheet_with(instructions, own_overages)
     since = checkpoint()
-    expect run_command("{command} --reagents reagents.csv")
-      == CommandResult { stdout: expected, stderr: "deck-sheet: {warning}\n{mailed_to_ben}" }
-    expect since.outgoing_calls("MAIL")[0].body.replace("\r\n", "\n").contains(expected)
+    expect run_command("{command()} --reagents reagents.csv")
+      == CommandResult { stdout: expected, stderr: said([warning]) + mailed_to_ben }
+    expect has_sheet(since.outgoing_calls("MAIL")[0], expected)
   })
 }
 
@@ -415,7 +433,7 @@ test "the operator sees each warning, in the order in which I got them" with sce
   in_lab(() => {
     unused = `deck.csv, line 2: "Bead" is fixed at A1, but the schedule doesn't use it`
     unlisted = `schedule.csv, line 3: "Tris-HCl" isn't in the reagent list`
-    expected = listed_sheet_with("""
+    instructions = """
       Warning: {unused}
       Warning: {unlisted}
 
@@ -424,16 +442,14 @@ test "the operator sees each warning, in the order in which I got them" with sce
       B2        Tris-HCl  Low profile  4,272,000   4.272000      25.000000         2,000
 
       Leave empty: A1, B1
-      """)
-    expect run_listed(
-      "Beads,45000,96\nTris-HCl,30000,96\n",
+      """
+    expected = sheet_with(instructions, own_overages)
+    expect run_with(
+      "{schedule_header}Beads,45000,96\nTris-HCl,30000,96\n",
       deck_fixing(["Bead", "", "", ""]),
-      "Beads,5000,,\nTris HCl,9000,Deep,\n",
-    )
-      == CommandResult {
-        stdout: expected,
-        stderr: "deck-sheet: {unused}\ndeck-sheet: {unlisted}\n",
-      }
+      lab_troughs,
+      "{reagents_header}Beads,5000,,\nTris HCl,9000,Deep,\n",
+    ) == CommandResult { stdout: expected, stderr: said([unused, unlisted]) }
   })
 }
 
@@ -441,7 +457,7 @@ test "an unlisted reagent is named once, even if there's no room" with scenarios
   in_lab(() => {
     write_file("schedule.csv", "{positions_header}a,1,1,\na,23796000,1,A2\na,0,1,a2\n")
     write_file("reagents.csv", reagents_header)
-    expect run_command("{command} --reagents reagents.csv") == stopped(1, [
+    expect run_command("{command()} --reagents reagents.csv") == stopped(1, [
       `schedule.csv, line 2: "a" isn't in the reagent list`,
       "\"a\" won't fit: the run draws 23,802,001 nL of it, and it's fixed at A2, whose trough only "
         + "holds 23,800,000 nL above its dead volume",
@@ -465,14 +481,19 @@ test "a mistake in the list counts for an unused reagent, and before lack of roo
     ),
   )
   in_lab(() => {
-    expect run_listed("Wash,2000000,96\n", deck_fixing(["", "Dye", "", ""]), listings)
-      == stopped(2, ["reagents.csv, {reason}"])
+    expect run_with(
+      "{schedule_header}Wash,2000000,96\n",
+      deck_fixing(["", "Dye", "", ""]),
+      lab_troughs,
+      "{reagents_header}{listings}",
+    ) == stopped(2, ["reagents.csv, {reason}"])
   })
 }
 
 test "a library prep gets each reagent's own overage, trough type and stock" with scenarios {
   in_lab(() => {
-    aspirations = """
+    schedule = """
+      reagent,volume_per_channel_nl,channels
       End repair mix,3000,96
       Ligation mix,15000,96
       PCR mix,12000,96
@@ -496,7 +517,8 @@ test "a library prep gets each reagent's own overage, trough type and stock" wit
       C2,Strip
 
       """
-    listings = """
+    reagents = """
+      reagent,overage_nl,troughs,stock_nl
       Beads,5000,,
       DMSO,,Deep PP;Low profile,
       Elution buffer,,,
@@ -519,32 +541,32 @@ test "a library prep gets each reagent's own overage, trough type and stock" wit
 
       Leave empty: B1
       """
-    expect run_listed(aspirations, deck, listings)
-      == CommandResult { stdout: listed_sheet_with(instructions) }
+    expect run_with(schedule, deck, lab_troughs, reagents)
+      == CommandResult { stdout: sheet_with(instructions, own_overages) }
   })
 }
 
 test "two larger reagents move so that the smallest has the only type it may go in" with scenarios {
   in_lab(() => {
-    aspirations = "Wash,100000,96\nBeads,50000,96\nElution,30000,96\n"
+    schedule = "{schedule_header}Wash,100000,96\nBeads,50000,96\nElution,30000,96\n"
     deck = "position,trough\nA1,Low profile\nA2,Deep\nA3,Deep PP\n"
-    listings = "Wash,,,\nBeads,,low profile; DEEP,\nElution,,Low profile,\n"
+    reagents = "{reagents_header}Wash,,,\nBeads,,low profile; DEEP,\nElution,,Low profile,\n"
     instructions = """
       Position  Reagent  Trough        Fill (nL)  Fill (mL)  Capacity (mL)  Overage (nL)
       A1        Elution  Low profile   4,176,000   4.176000      25.000000         1,000
       A2        Beads    Deep          8,896,000   8.896000     100.000000         1,000
       A3        Wash     Deep PP      14,696,000  14.696000     100.000000         1,000
       """
-    expect run_listed(aspirations, deck, listings, overage: 1_000)
-      == CommandResult { stdout: listed_sheet_with(instructions) }
+    expect run_with(schedule, deck, lab_troughs, reagents, overage: 1_000)
+      == CommandResult { stdout: sheet_with(instructions, own_overages) }
   })
 }
 
 test "the least total dead volume comes first, and then the earliest row" with scenarios {
   in_lab(() => {
-    aspirations = "Wash,100000,96\nDMSO,20000,96\n"
+    schedule = "{schedule_header}Wash,100000,96\nDMSO,20000,96\n"
     deck = "position,trough\nA1,Deep PP\nA2,Low profile\nB1,Deep\nB2,Deep\n"
-    listings = "Wash,,,\nDMSO,,Low profile;Deep PP,\n"
+    reagents = "{reagents_header}Wash,,,\nDMSO,,Low profile;Deep PP,\n"
     instructions = """
       Position  Reagent  Trough        Fill (nL)  Fill (mL)  Capacity (mL)  Overage (nL)
       A2        DMSO     Low profile   3,216,000   3.216000      25.000000         1,000
@@ -552,16 +574,17 @@ test "the least total dead volume comes first, and then the earliest row" with s
 
       Leave empty: A1, B2
       """
-    expect run_listed(aspirations, deck, listings, overage: 1_000)
-      == CommandResult { stdout: listed_sheet_with(instructions) }
+    expect run_with(schedule, deck, lab_troughs, reagents, overage: 1_000)
+      == CommandResult { stdout: sheet_with(instructions, own_overages) }
   })
 }
 
 test "overages decide which reagent draws most, and a fill may be the whole stock" with scenarios {
   in_lab(() => {
-    aspirations = "Buffer,50000,96\nGlycerol,45000,96\nEnzyme,3000,96\nWater,50000,96\n"
+    schedule =
+      "{schedule_header}Buffer,50000,96\nGlycerol,45000,96\nEnzyme,3000,96\nWater,50000,96\n"
     deck = "position,trough\nA1,Deep\nA2,Deep\nB1,Low profile\nC1,Strip\n"
-    listings = "Buffer,0,,\nGlycerol,10000,,\nEnzyme,125,,380000\n"
+    reagents = "{reagents_header}Buffer,0,,\nGlycerol,10000,,\nEnzyme,125,,380000\n"
     instructions = """
       Position  Reagent   Trough       Fill (nL)  Fill (mL)  Capacity (mL)  Overage (nL)
       A1        Water     Deep         8,992,000   8.992000     100.000000         2,000
@@ -569,19 +592,19 @@ test "overages decide which reagent draws most, and a fill may be the whole stoc
       B1        Glycerol  Low profile  6,480,000   6.480000      25.000000        10,000
       C1        Enzyme    Strip          380,000   0.380000       2.400000           125
       """
-    expect run_listed(aspirations, deck, listings) == warned(
+    expect run_with(schedule, deck, lab_troughs, reagents) == warned(
       [`schedule.csv, line 5: "Water" isn't in the reagent list`],
-      listed_sheet_with(instructions),
+      sheet_with(instructions, own_overages),
     )
   })
 }
 
 test "a stock that's a nanolitre short is refused, with the least fill" with scenarios {
   in_lab(() => {
-    aspirations = "Enzyme,3000,96\n"
+    schedule = "{schedule_header}Enzyme,3000,96\n"
     deck = "position,trough\nA1,Low profile\nC1,Strip\n"
-    listings = "Enzyme,125,,379999\n"
-    expect run_listed(aspirations, deck, listings) == stopped(1, [
+    reagents = "{reagents_header}Enzyme,125,,379999\n"
+    expect run_with(schedule, deck, lab_troughs, reagents) == stopped(1, [
       "\"Enzyme\" won't fit: the run draws 300,000 nL of it, and any trough that it could go in "
         + "needs a fill of at least 380,000 nL, but the stock is 379,999 nL",
     ])
@@ -590,10 +613,10 @@ test "a stock that's a nanolitre short is refused, with the least fill" with sce
 
 test "a fixed reagent isn't moved out of a trough that it may not go in" with scenarios {
   in_lab(() => {
-    aspirations = "DMSO,20000,96\n"
+    schedule = "{schedule_header}DMSO,20000,96\n"
     deck = "position,trough,reagent\nA1,Deep PP,\nB7,Deep,DMSO\n"
-    listings = "DMSO,,Deep PP,\n"
-    expect run_listed(aspirations, deck, listings) == stopped(1, [
+    reagents = "{reagents_header}DMSO,,Deep PP,\n"
+    expect run_with(schedule, deck, lab_troughs, reagents) == stopped(1, [
       "\"DMSO\" won't fit: the run draws 2,112,000 nL of it, and it's fixed at B7, whose trough "
         + "is Deep, but it may only go in a Deep PP trough",
     ])
@@ -602,10 +625,10 @@ test "a fixed reagent isn't moved out of a trough that it may not go in" with sc
 
 test "of two reagents that need one trough, the one that draws less is named" with scenarios {
   in_lab(() => {
-    aspirations = "Acetone,20000,96\nWash,100000,96\nDMSO,30000,96\n"
+    schedule = "{schedule_header}Acetone,20000,96\nWash,100000,96\nDMSO,30000,96\n"
     deck = "position,trough\nA1,Deep PP\nA2,Deep\nA3,Deep\nA4,Low profile\n"
-    listings = "Acetone,,Deep PP,\nDMSO,,Deep PP,\nWash,,,\n"
-    expect run_listed(aspirations, deck, listings) == stopped(1, [
+    reagents = "{reagents_header}Acetone,,Deep PP,\nDMSO,,Deep PP,\nWash,,,\n"
+    expect run_with(schedule, deck, lab_troughs, reagents) == stopped(1, [
       "\"Acetone\" won't fit: the run draws 2,112,000 nL of it, and every Deep PP trough that's "
         + "large enough is needed for another reagent",
     ])
@@ -614,10 +637,10 @@ test "of two reagents that need one trough, the one that draws less is named" wi
 
 test "an unknown trough type is a mistake, even for a reagent that isn't used" with scenarios {
   in_lab(() => {
-    aspirations = "Wash,2000000,96\n"
+    schedule = "{schedule_header}Wash,2000000,96\n"
     deck = "position,trough\nA1,Deep\n"
-    listings = "Wash,,,\nPhenol,,Deep;Glass,\n"
-    expect run_listed(aspirations, deck, listings)
+    reagents = "{reagents_header}Wash,,,\nPhenol,,Deep;Glass,\n"
+    expect run_with(schedule, deck, lab_troughs, reagents)
       == stopped(2, [`reagents.csv, line 3: "Glass" isn't one of the trough types`])
   })
 }
@@ -633,23 +656,17 @@ test "rounded fills are printed and mailed" with scenarios {
       Leave empty: B1
       """)
     since = checkpoint()
-    expect run_command("{command} --pour-step-nl 500000")
+    expect run_command("{command()} --pour-step-nl 500000")
       == CommandResult { stdout: expected, stderr: mailed_to_ben }
-    expect since.outgoing_calls("MAIL")[0].body.replace("\r\n", "\n").contains(expected)
-    expect run_command("{command} --pour-step-nl 500000 --no-mail")
+    expect has_sheet(since.outgoing_calls("MAIL")[0], expected)
+    expect run_command("{command()} --pour-step-nl 500000 --no-mail")
       == CommandResult { stdout: expected }
   })
 }
 
-// Prints the sheet for these rows of a schedule and this deck, with its fills rounded.
-fn run_rounded(aspirations: Str, deck: Str, overage: Int, pour_step: Int) -> CommandResult {
-  write_file("schedule.csv", "{schedule_header}{aspirations}")
-  write_file("deck.csv", deck)
-  run_command("{command.replace("2000", "{overage}")} --pour-step-nl {pour_step} --no-mail")
-}
-
 test "a fill that's a multiple stays, and one a nanolitre over goes up a step" with scenarios {
   in_lab(() => {
+    schedule = "{schedule_header}Tris,225000,8\nWash,1800001,1\nDye,1799999,1\n"
     deck = "position,trough\nA1,Low profile\nA2,Low profile\nA3,Low profile\n"
     instructions = """
       Position  Reagent  Trough       Fill (nL)  Fill (mL)  Capacity (mL)
@@ -657,26 +674,29 @@ test "a fill that's a multiple stays, and one a nanolitre over goes up a step" w
       A2        Tris     Low profile  3,000,000   3.000000      25.000000
       A3        Dye      Low profile  3,000,000   3.000000      25.000000
       """
-    expect run_rounded("Tris,225000,8\nWash,1800001,1\nDye,1799999,1\n", deck, 0, 500_000)
-      == CommandResult { stdout: sheet_with(instructions).replace("2,000 nL", "0 nL") }
+    expect run_with(schedule, deck, overage: 0, pour_step: 500_000)
+      == CommandResult { stdout: sheet_with(instructions, "0 nL of overage") }
   })
 }
 
 test "a fill of 0 isn't rounded up" with scenarios {
   in_lab(() => {
-    write_file("troughs.csv", "trough,capacity_nl,dead_volume_nl\nTube,1500000,0\n")
+    schedule = "{schedule_header}Probe,1001,1\nBlank,0,8\n"
+    deck = "position,trough\nT1,Tube\nT2,Tube\n"
+    troughs = "trough,capacity_nl,dead_volume_nl\nTube,1500000,0\n"
     instructions = """
       Position  Reagent  Trough  Fill (nL)  Fill (mL)  Capacity (mL)
       T1        Probe    Tube        1,250   0.001250       1.500000
       T2        Blank    Tube            0   0.000000       1.500000
       """
-    expect run_rounded("Probe,1001,1\nBlank,0,8\n", "position,trough\nT1,Tube\nT2,Tube\n", 0, 250)
-      == CommandResult { stdout: sheet_with(instructions).replace("2,000 nL", "0 nL") }
+    expect run_with(schedule, deck, troughs, overage: 0, pour_step: 250)
+      == CommandResult { stdout: sheet_with(instructions, "0 nL of overage") }
   })
 }
 
 test "the layout is chosen from the exact volumes, even if they round alike" with scenarios {
   in_lab(() => {
+    schedule = "{schedule_header}Wash 1,21000,96\nWash 2,22000,96\nWater,10000,8\n"
     deck = "position,trough,reagent\nA1,Deep,\nA2,Low profile,\nB1,Low profile,Water\n"
     instructions = """
       Position  Reagent  Trough       Fill (nL)  Fill (mL)  Capacity (mL)
@@ -684,16 +704,17 @@ test "the layout is chosen from the exact volumes, even if they round alike" wit
       A2        Wash 2   Low profile  4,000,000   4.000000      25.000000
       B1        Water    Low profile  2,000,000   2.000000      25.000000
       """
-    expect run_rounded("Wash 1,21000,96\nWash 2,22000,96\nWater,10000,8\n", deck, 1_000, 1_000_000)
-      == CommandResult { stdout: sheet_with(instructions).replace("2,000 nL", "1,000 nL") }
+    expect run_with(schedule, deck, overage: 1_000, pour_step: 1_000_000)
+      == CommandResult { stdout: sheet_with(instructions, "1,000 nL of overage") }
   })
 }
 
 test "with a list, the fills are rounded and the overages aren't" with scenarios {
   in_lab(() => {
-    aspirations = "End repair mix,3000,96\nBeads,45000,96\nEthanol 80%,200000,96\n"
+    schedule = "{schedule_header}End repair mix,3000,96\nBeads,45000,96\nEthanol 80%,200000,96\n"
     deck = "position,trough\nA1,Deep\nA2,Low profile\nB2,Low profile\nC1,Strip\n"
-    listings = "Beads,5000,,10000000\nEnd repair mix,500,Strip,1000000\nEthanol 80%,10000,Deep,\n"
+    reagents = reagents_header
+      + "Beads,5000,,10000000\nEnd repair mix,500,Strip,1000000\nEthanol 80%,10000,Deep,\n"
     instructions = """
       Position  Reagent         Trough        Fill (nL)  Fill (mL)  Capacity (mL)  Overage (nL)
       A1        Ethanol 80%     Deep         24,200,000  24.200000     100.000000        10,000
@@ -702,16 +723,16 @@ test "with a list, the fills are rounded and the overages aren't" with scenarios
 
       Leave empty: B2
       """
-    expect run_listed(aspirations, deck, listings, options: "--pour-step-nl 100000")
-      == CommandResult { stdout: listed_sheet_with(instructions) }
+    expect run_with(schedule, deck, lab_troughs, reagents, pour_step: 100_000)
+      == CommandResult { stdout: sheet_with(instructions, own_overages) }
   })
 }
 
 test "only a fill that would be rounded past its trough or its stock stays exact" with scenarios {
   in_lab(() => {
-    aspirations = "Wash,45000,96\nBeads,45000,96\nEnzyme,20000,96\n"
+    schedule = "{schedule_header}Wash,45000,96\nBeads,45000,96\nEnzyme,20000,96\n"
     deck = "position,trough\nA1,Low profile\nA2,Low profile\nB1,Deep\nC1,Strip\n"
-    listings = "Wash,,,6000000\nBeads,,,5999999\nEnzyme,,,\n"
+    reagents = "{reagents_header}Wash,,,6000000\nBeads,,,5999999\nEnzyme,,,\n"
     instructions = """
       Position  Reagent  Trough       Fill (nL)  Fill (mL)  Capacity (mL)  Overage (nL)
       A1        Wash     Low profile  6,000,000   6.000000      25.000000         2,000
@@ -720,24 +741,25 @@ test "only a fill that would be rounded past its trough or its stock stays exact
 
       Leave empty: B1
       """
-    expect run_listed(aspirations, deck, listings, options: "--pour-step-nl 500000")
-      == CommandResult { stdout: listed_sheet_with(instructions) }
+    expect run_with(schedule, deck, lab_troughs, reagents, pour_step: 500_000)
+      == CommandResult { stdout: sheet_with(instructions, own_overages) }
   })
 }
 
 test "a refusal's volumes aren't rounded" with scenarios {
   in_lab(() => {
+    schedule = "{schedule_header}Ethanol 80%,250000,96\nBeads,45000,96\n"
     deck = "position,trough\nA1,Low profile\nA2,Low profile\n"
-    expect run_rounded("Ethanol 80%,250000,96\nBeads,45000,96\n", deck, 2_000, 500_000)
-      == stopped(1, [
-        "\"Ethanol 80%\" won't fit: the run draws 24,192,000 nL of it, and no trough holds more "
-          + "than 23,800,000 nL above its dead volume",
-      ])
-    expect run_listed(
-      "Beads,45000,96\n",
+    expect run_with(schedule, deck, pour_step: 500_000) == stopped(1, [
+      "\"Ethanol 80%\" won't fit: the run draws 24,192,000 nL of it, and no trough holds more "
+        + "than 23,800,000 nL above its dead volume",
+    ])
+    expect run_with(
+      "{schedule_header}Beads,45000,96\n",
       deck,
-      "Beads,,,5711999\n",
-      options: "--pour-step-nl 500000",
+      lab_troughs,
+      "{reagents_header}Beads,,,5711999\n",
+      pour_step: 500_000,
     )
       == stopped(1, [
         "\"Beads\" won't fit: the run draws 4,512,000 nL of it, and any trough that it could go in "
@@ -749,7 +771,7 @@ test "a refusal's volumes aren't rounded" with scenarios {
 test "a pour step has to be a whole number from 1 up" with scenarios {
   given = each("0", "0.5", "-1", "half", "''", "", "9223372036854775808")
   in_lab(() => {
-    result = run_command("{command} --no-mail --pour-step-nl {given}")
+    result = run_command("{command()} --no-mail --pour-step-nl {given}")
     expect result.exit_code == 2 and result.stdout == ""
     expect result.stderr.contains("--pour-step-nl")
   })
@@ -793,16 +815,8 @@ fn taken_by(draws: [Draw], overage: Int) -> Map<Text, Int> {
   taken
 }
 
-// Tries each volume in each trough.
-fn can_fit(volumes: [Int], shapes: [Shape]) -> Bool {
-  volume = volumes.first() else return true
-  for at, shape in shapes {
-    if volume <= shape.usable and can_fit(volumes[1..], shapes[..at] + shapes[at + 1..]) {
-      return true
-    }
-  }
-
-  false
+fn pairs_in(taken: Map<Text, Int>) -> List<(Text, Int)> {
+  taken.map((reagent, volume) => (copy reagent, volume))
 }
 
 // Reads a cell of the sheet in nanolitres. A cell in millilitres has six decimal places.
@@ -853,8 +867,8 @@ test "any run that can fit gets a sheet that covers it, and any other is refused
   in_lab(() => {
     write_run(draws, shapes)
     taken = taken_by(draws, overage)
-    result = run_command("{command.replace("2000", "{overage}")} --no-mail")
-    if can_fit(taken.values(), shapes) {
+    result = run_command("{command(overage: overage)} --no-mail")
+    if can_fit(pairs_in(taken), shapes) {
       expect result.exit_code == 0
       expect_deck_is_ready(result.stdout, taken, shapes)
     } else {
@@ -882,8 +896,8 @@ test "a pour step rounds any run's fills, and changes nothing else" (
 ) with scenarios {
   in_lab(() => {
     write_run(draws, shapes)
-    exact = run_command("{command} --no-mail")
-    rounded = run_command("{command} --no-mail --pour-step-nl {pour_step}")
+    exact = run_command("{command()} --no-mail")
+    rounded = run_command("{command()} --no-mail --pour-step-nl {pour_step}")
     expect rounded.exit_code == exact.exit_code and rounded.stderr == exact.stderr
     expect without_fills(rounded.stdout) == without_fills(exact.stdout)
     if exact.exit_code == 0 {
@@ -934,12 +948,12 @@ fn has_mistake(fixes: [Fix], shapes: [Shape]) -> Bool {
 }
 
 // Tries each reagent in each trough that isn't taken, and that no fix rules out.
-fn can_fit_fixed(needs: [(Text, Int)], shapes: [Shape], fixes: [Fix], used: [Int] = []) -> Bool {
+fn can_fit(needs: [(Text, Int)], shapes: [Shape], fixes: [Fix] = [], used: [Int] = []) -> Bool {
   (reagent, volume) = needs.first() else return true
   for at, shape in shapes {
     if used.has(at) or volume > shape.usable { continue }
     if fixes.any(fix => (fix.reagent.name == reagent) != (fix.at == at)) { continue }
-    if can_fit_fixed(needs[1..], shapes, fixes, used + [at]) { return true }
+    if can_fit(needs[1..], shapes, fixes, used + [at]) { return true }
   }
 
   false
@@ -957,9 +971,9 @@ fn expect_fixes_are_kept(sheet_text: Str, fixes: [Fix]) {
 // The reagents that aren't named fit together, and none that's named could join them.
 fn expect_refusal_is_right(stderr: Str, needs: [(Text, Int)], shapes: [Shape], fixes: [Fix]) {
   unnamed = needs.filter(((reagent, _)) => not stderr.contains("\"{reagent}\" won't fit"))
-  expect can_fit_fixed(unnamed, shapes, fixes)
+  expect can_fit(unnamed, shapes, fixes)
   for need in needs {
-    if not unnamed.has(need) { expect not can_fit_fixed(unnamed + [need], shapes, fixes) }
+    if not unnamed.has(need) { expect not can_fit(unnamed + [need], shapes, fixes) }
   }
 }
 
@@ -973,11 +987,11 @@ test "whatever the files fix, a sheet keeps to it, and there's a sheet if one ca
     write_run(draws, shapes)
     fixes = write_deck_fixing(in_deck, shapes) + write_schedule_fixing(in_schedule, draws)
     taken = taken_by(draws, 2_000)
-    needs = taken.map((reagent, volume) => (copy reagent, volume))
-    result = run_command("{command} --no-mail")
+    needs = pairs_in(taken)
+    result = run_command("{command()} --no-mail")
     if has_mistake(fixes, shapes) {
       expect result.exit_code == 2 and result.stdout == ""
-    } else if can_fit_fixed(needs, shapes, fixes) {
+    } else if can_fit(needs, shapes, fixes) {
       expect result.exit_code == 0
       expect_deck_is_ready(result.stdout, taken, shapes)
       expect_fixes_are_kept(result.stdout, fixes)
@@ -1009,7 +1023,7 @@ test "whatever I'm warned of is on the sheet in the same words, printed and mail
     listings = Set.of(listed).map(reagent => "{reagent.name},,,\n")
     write_file("reagents.csv", reagents_header + listings.join(""))
     since = checkpoint()
-    result = run_command("{command.replace("deck.csv", "'{deck_name}'")} --reagents reagents.csv")
+    result = run_command("{command(deck: deck_name)} --reagents reagents.csv")
     if result.stdout == "" { return }
 
     warnings = result.stderr.trim_suffix(mailed_to_ben).replace("deck-sheet: ", "Warning: ")
@@ -1018,7 +1032,7 @@ test "whatever I'm warned of is on the sheet in the same words, printed and mail
     expect result.stdout.starts_with(
       "Deck setup sheet for schedule.csv\n\n{warnings}{gap}Position "
     )
-    expect since.outgoing_calls("MAIL")[0].body.replace("\r\n", "\n").contains(result.stdout)
+    expect has_sheet(since.outgoing_calls("MAIL")[0], result.stdout)
     expect_deck_is_ready(result.stdout, taken_by(draws, 2_000), shapes)
   })
 }
@@ -1027,17 +1041,17 @@ test "the schedule's file name can't add a line to the sheet" with scenarios {
   in_lab(() => {
     name = "run\nLeave empty: A1"
     write_file(name, example_schedule)
-    expect run_command(command.replace("schedule.csv", "'{name}'")).stdout
+    expect run_command(command(schedule: name)).stdout
       == example_sheet.replace("schedule.csv", "run\u{fffd}Leave empty: A1")
   })
 }
 
 test "a mistake in the input is reported with its place" with scenarios {
   in_lab(() => {
-    expect run_command(command.replace("deck.csv", "lost.csv"))
+    expect run_command(command(deck: "lost.csv"))
       == stopped(2, ["lost.csv: no such file or folder"])
     write_file("deck.csv", "position,trough\nA1,Deep\nA2,Wide\n")
-    expect run_command(command)
+    expect run_command(command())
       == stopped(2, ["deck.csv, line 3: \"Wide\" isn't one of the trough types"])
   })
 }
@@ -1054,7 +1068,7 @@ test "ditto marks in a column of notes can't take a reagent off the sheet" with 
 
         """,
     )
-    expect run_command(command) == stopped(2, [
+    expect run_command(command()) == stopped(2, [
       "schedule.csv, line 3: a quote mark joins this row to a later one: remove it, "
         + "or the line breaks in its cell",
     ])
@@ -1078,17 +1092,14 @@ test "a schedule that's cut short is read as it stands, with a warning" with sce
 
 test "trough types that are cut short are read as they stand, with a warning" with scenarios {
   in_lab(() => {
-    write_file(
-      "troughs.csv",
-      "trough,capacity_nl,dead_volume_nl\nLow profile,25000000,1200000\nDeep,100000000,4000",
-    )
+    troughs = "trough,capacity_nl,dead_volume_nl\nLow profile,25000000,1200000\nDeep,100000000,4000"
     instructions = """
       Position  Reagent  Trough   Fill (nL)  Fill (mL)  Capacity (mL)
       A1        Ethanol  Deep    38,596,000  38.596000     100.000000
 
       Leave empty: A2, B1, B2
       """
-    expect run_with("{schedule_header}Ethanol,400000,96\n", plain_deck)
+    expect run_with("{schedule_header}Ethanol,400000,96\n", plain_deck, troughs)
       == warned(["troughs.csv: {cut_short}"], sheet_with(instructions))
   })
 }
@@ -1110,11 +1121,11 @@ test "wherever in a line a file is cut, there's a warning, and it changes nothin
       cut = whole[..size]
       if cut.ends_with("\n") { continue }
       write_file(name, "{cut}\n")
-      ended = run_command("{command} --reagents reagents.csv --no-mail")
+      ended = run_command("{command()} --reagents reagents.csv --no-mail")
       expect not ended.stderr.contains(cut_short)
 
       write_file(name, cut)
-      result = run_command("{command} --reagents reagents.csv --no-mail")
+      result = run_command("{command()} --reagents reagents.csv --no-mail")
       expect result.exit_code == ended.exit_code
       expect result.stderr == "deck-sheet: {warning}{ended.stderr}"
       expect result.stdout.contains("\n\nWarning: {warning}") == (result.exit_code == 0)
@@ -1127,7 +1138,7 @@ test "wherever in a line a file is cut, there's a warning, and it changes nothin
 test "the roster needn't end with a line break" with scenarios {
   in_lab(() => {
     write_file("roster.csv", roster_header + shift_row("Ben", -1h, 7h).trim_end())
-    expect run_command(command) == CommandResult { stdout: example_sheet, stderr: mailed_to_ben }
+    expect run_command(command()) == CommandResult { stdout: example_sheet, stderr: mailed_to_ben }
   })
 }
 
@@ -1245,7 +1256,7 @@ test "any number of blank headings, anywhere in any file, change nothing" (
       "reagents.csv",
       "{reagents_header}Beads,0,,\nEthanol 80%,,Deep,\nElution buffer,,,\n",
     )
-    plain = run_command("{command} --reagents reagents.csv")
+    plain = run_command("{command()} --reagents reagents.csv")
     expect plain.exit_code == 0
     for name in ["schedule.csv", "deck.csv", "troughs.csv", "reagents.csv", "roster.csv"] {
       file = read_file(name) else panic("the lab has that file")
@@ -1265,7 +1276,7 @@ test "any number of blank headings, anywhere in any file, change nothing" (
       write_file(name, text)
     }
 
-    expect run_command("{command} --reagents reagents.csv") == plain
+    expect run_command("{command()} --reagents reagents.csv") == plain
   })
 }
 
@@ -1281,14 +1292,18 @@ test "a ditto mark in the deck or the list isn't taken for a reagent" with scena
   in_lab(() => {
     expect run_with("{schedule_header}Beads,45000,96\n", deck_fixing(["Beads", "", "\u{3003}", ""]))
       == stopped(2, ["deck.csv, line 4: reagent must have a letter or a digit"])
-    expect run_listed("Beads,45000,96\n", plain_deck, "Beads,,,\n\u{3003},5000,,\n")
-      == stopped(2, ["reagents.csv, line 3: reagent must have a letter or a digit"])
+    expect run_with(
+      "{schedule_header}Beads,45000,96\n",
+      plain_deck,
+      lab_troughs,
+      "{reagents_header}Beads,,,\n\u{3003},5000,,\n",
+    ) == stopped(2, ["reagents.csv, line 3: reagent must have a letter or a digit"])
   })
 }
 
 test "the overage has to be given, and can't be negative" with scenarios {
   in_lab(() => {
-    result = run_command(command.replace("--overage-nl 2000", each("", "--overage-nl=-1")))
+    result = run_command("{command(overage: none)} {each("", "--overage-nl=-1")}")
     expect result.exit_code == 2 and result.stdout == "" and result.stderr.contains("--overage-nl")
   })
 }
@@ -1320,12 +1335,12 @@ test "a mistake in the mail's settings stops the run before anything is printed"
     ),
   )
   in_lab_with(settings, () => {
-    expect run_command("{command}{flag}") == stopped(2, [reason])
+    expect run_command("{command()}{flag}") == stopped(2, [reason])
   })
 }
 
 fn expect_unsent() {
-  result = run_command(command)
+  result = run_command(command())
   expect result.exit_code == 3 and result.stdout == example_sheet
   expect result.stderr.starts_with("deck-sheet: the sheet wasn't mailed to ben@lab.example: ")
 }
@@ -1349,7 +1364,7 @@ test "a relay whose certificate is wrong doesn't get the sheet" with scenarios {
 test "a relay that never confirms the mail may have it" with scenarios {
   in_lab(() => {
     set_peer("smtp", each(:stall, :drop))
-    result = run_command(command)
+    result = run_command(command())
     expect result.exit_code == 4 and result.stdout == example_sheet
     expect result.stderr.starts_with("deck-sheet: the sheet may not have reached ben@lab.example: ")
   })
@@ -1358,7 +1373,7 @@ test "a relay that never confirms the mail may have it" with scenarios {
 test "a relay that says nothing is given up on after 30 seconds" with scenarios {
   in_lab_with(["SMTP=127.0.0.1:2525", "MAIL_FROM=robot@lab.example"], () => {
     scenarios.listen_at("silent relay", 2525)
-    process = start_command("{command} --no-tls")
+    process = start_command("{command()} --no-tls")
     expect process.wait_for_exit(29s) is none
     expect process.wait_for_exit(2s) == 3
   })
@@ -1368,17 +1383,17 @@ test "a relay gets ten minutes to confirm the mail" with scenarios {
   (delay, exit_code) = each((9m + 59s, 0), (10m + 1s, 4))
   in_lab(() => {
     set_peer("smtp", :slow(delay))
-    expect run_command(command).exit_code == exit_code
+    expect run_command(command()).exit_code == exit_code
   })
 }
 
 test "whatever fails, the sheet is mailed at most once, and 0 means that it was" with scenarios {
   in_lab(() => {
     since = checkpoint()
-    result = simulate(() => run_command(command))
+    result = simulate(() => run_command(command()))
     sent = since.outgoing_calls("MAIL")
     expect sent.size <= 1
-    expect sent.all(call => call.body.replace("\r\n", "\n").contains(example_sheet))
+    expect sent.all(call => has_sheet(call, example_sheet))
     if result.exit_code == 0 { expect sent.size == 1 }
   })
 }
