@@ -7,7 +7,7 @@ const example_schedule: [u8] = embed "../example/schedule.csv"
 const example_deck: [u8] = embed "../example/deck.csv"
 const example_troughs: [u8] = embed "../example/troughs.csv"
 
-const schedule_header = "reagent,volume_per_channel_nl,channels\n"
+pub const schedule_header = "reagent,volume_per_channel_nl,channels\n"
 
 // The command line for the lab's files. The first two are their names.
 pub fn command(
@@ -74,7 +74,7 @@ pub fn in_lab_with(settings: [Str], scene: fn()) {
 }
 
 // Standard error, once the command has said these things.
-fn said(messages: [Str]) -> Text { messages.map(message => "deck-sheet: {message}\n").join("") }
+pub fn said(messages: [Str]) -> Text { messages.map(message => "deck-sheet: {message}\n").join("") }
 
 pub fn stopped(exit_code: Int, reasons: [Str]) -> CommandResult {
   CommandResult { exit_code, stderr: said(reasons) }
@@ -110,7 +110,7 @@ test "a refusal names each reagent that won't fit, and says why" with scenarios 
 
 // Writes these files, and prints their sheet without mailing it. With no `troughs`, the trough
 // types are the ones that the lab already has.
-fn run_with(
+pub fn run_with(
   schedule: Str,
   deck: Str,
   troughs: Str? = none,
@@ -132,23 +132,23 @@ fn run_with(
 }
 
 // The example's deck, with these cells in a reagent column. They're for A1, A2, B1 and B2.
-fn deck_fixing(cells: [Str; 4]) -> Text {
+pub fn deck_fixing(cells: [Str; 4]) -> Text {
   "position,trough,reagent\nA1,Deep,{cells[0]}\nA2,Low profile,{cells[1]}\n"
     + "B1,Deep,{cells[2]}\nB2,Low profile,{cells[3]}\n"
 }
 
 // What a sheet's closing advice says of the overage if there's a reagent list.
-const own_overages = "the overage shown"
+pub const own_overages = "the overage shown"
 
 // A whole sheet, given the lines between its title and its closing advice.
-fn sheet_with(instructions: Str, overage: Str = "2,000 nL of overage") -> Text {
+pub fn sheet_with(instructions: Str, overage: Str = "2,000 nL of overage") -> Text {
   "Deck setup sheet for schedule.csv\n\n{instructions}\n\n"
     + "Pour at least the fill, and no more than the capacity. Each fill covers the\n"
     + "aspirations, {overage} per channel, and the dead volume.\n"
 }
 
 // A run that prints that sheet, with these warnings both on it and on standard error.
-fn warned(warnings: [Str], sheet_text: Str) -> CommandResult {
+pub fn warned(warnings: [Str], sheet_text: Str) -> CommandResult {
   (title, some(rest)) = sheet_text.cut_text("\n\n") else panic("a blank line follows the title")
   CommandResult {
     stdout: "{title}\n\n{warnings.map(warning => "Warning: {warning}\n").join("")}\n{rest}",
@@ -156,7 +156,7 @@ fn warned(warnings: [Str], sheet_text: Str) -> CommandResult {
   }
 }
 
-const beads_and_ethanol = "{schedule_header}Beads,45000,96\nEthanol,400000,96\n"
+pub const beads_and_ethanol = "{schedule_header}Beads,45000,96\nEthanol,400000,96\n"
 
 const beads_at_a1_and_ethanol_at_b1 = """
   Position  Reagent  Trough   Fill (nL)  Fill (mL)  Capacity (mL)
@@ -173,8 +173,8 @@ test "reagents go where the deck says" with scenarios {
   })
 }
 
-const positions_header = "reagent,volume_per_channel_nl,channels,position\n"
-const plain_deck = "position,trough\nA1,Deep\nA2,Low profile\nB1,Deep\nB2,Low profile\n"
+pub const positions_header = "reagent,volume_per_channel_nl,channels,position\n"
+pub const plain_deck = "position,trough\nA1,Deep\nA2,Low profile\nB1,Deep\nB2,Low profile\n"
 
 test "reagents go where the schedule says, and each still has one fill" with scenarios {
   in_lab(() => {
@@ -196,23 +196,6 @@ test "reagents go where the schedule says, and each still has one fill" with sce
       Leave empty: A1
       """
     expect run_with(schedule, plain_deck) == CommandResult { stdout: sheet_with(instructions) }
-  })
-}
-
-test "a reagent that's fixed but unused keeps its trough empty, with a warning" with scenarios {
-  in_lab(() => {
-    schedule = "{positions_header}Beads,236000,100,B2\nElution,30000,96,\n"
-    instructions = """
-      Position  Reagent  Trough        Fill (nL)  Fill (mL)  Capacity (mL)
-      A1        Elution  Deep          7,072,000   7.072000     100.000000
-      B2        Beads    Low profile  25,000,000  25.000000      25.000000
-
-      Leave empty: A2, B1
-      """
-    expect run_with(schedule, deck_fixing(["", "Enzyme", "", "Beads"])) == warned(
-      [`deck.csv, line 3: "Enzyme" is fixed at A2, but the schedule doesn't use it`],
-      sheet_with(instructions),
-    )
   })
 }
 
@@ -318,9 +301,9 @@ test "a mistake in the schedule's positions is reported before any lack of room"
   })
 }
 
-const reagents_header = "reagent,overage_nl,troughs,stock_nl\n"
+pub const reagents_header = "reagent,overage_nl,troughs,stock_nl\n"
 
-const lab_troughs = """
+pub const lab_troughs = """
   trough,capacity_nl,dead_volume_nl
   Low profile,25000000,1200000
   Deep,100000000,4000000
@@ -349,42 +332,6 @@ test "the overages are printed and mailed, and only an unlisted reagent is remar
     expect run_command("{command()} --reagents reagents.csv")
       == CommandResult { stdout: expected, stderr: said([warning]) + mailed_to_ben }
     expect has_sheet(since.outgoing_calls("MAIL")[0], expected)
-  })
-}
-
-test "the operator sees each warning, in the order in which I got them" with scenarios {
-  in_lab(() => {
-    unused = `deck.csv, line 2: "Bead" is fixed at A1, but the schedule doesn't use it`
-    unlisted = `schedule.csv, line 3: "Tris-HCl" isn't in the reagent list`
-    instructions = """
-      Warning: {unused}
-      Warning: {unlisted}
-
-      Position  Reagent   Trough       Fill (nL)  Fill (mL)  Capacity (mL)  Overage (nL)
-      A2        Beads     Low profile  6,000,000   6.000000      25.000000         5,000
-      B2        Tris-HCl  Low profile  4,272,000   4.272000      25.000000         2,000
-
-      Leave empty: A1, B1
-      """
-    expected = sheet_with(instructions, own_overages)
-    expect run_with(
-      "{schedule_header}Beads,45000,96\nTris-HCl,30000,96\n",
-      deck_fixing(["Bead", "", "", ""]),
-      lab_troughs,
-      "{reagents_header}Beads,5000,,\nTris HCl,9000,Deep,\n",
-    ) == CommandResult { stdout: expected, stderr: said([unused, unlisted]) }
-  })
-}
-
-test "an unlisted reagent is named once, even if there's no room" with scenarios {
-  in_lab(() => {
-    write_file("schedule.csv", "{positions_header}a,1,1,\na,23796000,1,A2\na,0,1,a2\n")
-    write_file("reagents.csv", reagents_header)
-    expect run_command("{command()} --reagents reagents.csv") == stopped(1, [
-      `schedule.csv, line 2: "a" isn't in the reagent list`,
-      "\"a\" won't fit: the run draws 23,802,001 nL of it, and it's fixed at A2, whose trough only "
-        + "holds 23,800,000 nL above its dead volume",
-    ])
   })
 }
 
@@ -700,16 +647,16 @@ test "a pour step has to be a whole number from 1 up" with scenarios {
   })
 }
 
-type Reagent = water | beads | dye
+pub type Reagent = water | beads | dye
 type Volume = Int where 0 <= it <= 1_500
 type Head = Int where 1 <= it <= 8
 data Draw { reagent: Reagent, volume: Volume, channels: Head }
 data Shape { usable: Int where 0 <= it <= 60_000, dead_volume: Volume }
-type Draws = List<Draw> where it.size <= 5
-type Shapes = List<Shape> where it.size <= 4
+pub type Draws = List<Draw> where it.size <= 5
+pub type Shapes = List<Shape> where it.size <= 4
 
 // The trough at position Pn is of type Tn.
-fn write_run(draws: [Draw], shapes: [Shape]) {
+pub fn write_run(draws: [Draw], shapes: [Shape]) {
   var schedule = copy schedule_header, deck = "position,trough\n"
   var troughs = "trough,capacity_nl,dead_volume_nl\n"
   for draw in draws {
@@ -727,7 +674,7 @@ fn write_run(draws: [Draw], shapes: [Shape]) {
 }
 
 // Follows the run a channel at a time, and returns what it takes of each reagent.
-fn taken_by(draws: [Draw], overage: Int) -> Map<Text, Int> {
+pub fn taken_by(draws: [Draw], overage: Int) -> Map<Text, Int> {
   var taken = Map<Text, Int>()
   for draw in draws {
     for _ in 0..draw.channels {
@@ -753,7 +700,7 @@ fn fill_for(needed: Int, capacity: Int, pour_step: Int) -> Int {
 }
 
 // Reads the sheet as an operator would, and checks what's then at each position.
-fn expect_deck_is_ready(
+pub fn expect_deck_is_ready(
   sheet_text: Str,
   taken: Map<Text, Int>,
   shapes: [Shape],
@@ -831,10 +778,10 @@ test "a pour step rounds any run's fills, and changes nothing else" (
 
 // A file says that this reagent is at position P{at}.
 data Fix { reagent: Reagent, at: Int where 0 <= it <= 3 }
-type Fixes = List<Fix> where it.size <= 2
+pub type Fixes = List<Fix> where it.size <= 2
 
 // Gives the deck a reagent column, and returns the fixes for which it had a cell.
-fn write_deck_fixing(fixes: [Fix], shapes: [Shape]) -> List<Fix> {
+pub fn write_deck_fixing(fixes: [Fix], shapes: [Shape]) -> List<Fix> {
   var deck = "position,trough,reagent\n", written = List<Fix>()
   for at in 0..shapes.size {
     deck += "P{at},T{at},"
@@ -930,36 +877,6 @@ test "whatever the files fix, a sheet keeps to it, and there's a sheet if one ca
   })
 }
 
-type Listed = List<Reagent> where it.size <= 2
-
-test "whatever I'm warned of is on the sheet in the same words, printed and mailed" (
-  draws: Draws,
-  shapes: Shapes,
-  in_deck: Fixes,
-  listed: Listed,
-) with scenarios {
-  deck_name = each("deck.csv", "\{\"old\"\n\u{1b}[2Jdeck")
-  in_lab(() => {
-    write_run(draws, shapes)
-    _ = write_deck_fixing(in_deck, shapes)
-    write_file(deck_name, read_file("deck.csv") else panic("it was just written"))
-    listings = Set.of(listed).map(reagent => "{reagent.name},,,\n")
-    write_file("reagents.csv", reagents_header + listings.join(""))
-    since = checkpoint()
-    result = run_command("{command(deck: deck_name)} --reagents reagents.csv")
-    if result.stdout == "" { return }
-
-    warnings = result.stderr.trim_suffix(mailed_to_ben).replace("deck-sheet: ", "Warning: ")
-    gap = if warnings.is_empty() { "" } else { "\n" }
-    expect result.exit_code == 0
-    expect result.stdout.starts_with(
-      "Deck setup sheet for schedule.csv\n\n{warnings}{gap}Position "
-    )
-    expect has_sheet(since.outgoing_calls("MAIL")[0], result.stdout)
-    expect_deck_is_ready(result.stdout, taken_by(draws, 2_000), shapes)
-  })
-}
-
 test "the schedule's file name can't add a line to the sheet" with scenarios {
   in_lab(() => {
     name = "run\nLeave empty: A1"
@@ -995,142 +912,6 @@ test "ditto marks in a column of notes can't take a reagent off the sheet" with 
       "schedule.csv, line 3: a quote mark joins this row to a later one: remove it, "
         + "or the line breaks in its cell",
     ])
-  })
-}
-
-const cut_short = "there's no line break at the end, so it may be cut short"
-
-test "a schedule that's cut short is read as it stands, with a warning" with scenarios {
-  in_lab(() => {
-    instructions = """
-      Position  Reagent  Trough       Fill (nL)  Fill (mL)  Capacity (mL)
-      A2        Ethanol  Low profile  3,018,000   3.018000      25.000000
-
-      Leave empty: A1, B1, B2
-      """
-    expect run_with("{schedule_header}Ethanol,200000,9", plain_deck)
-      == warned(["schedule.csv: {cut_short}"], sheet_with(instructions))
-  })
-}
-
-test "trough types that are cut short are read as they stand, with a warning" with scenarios {
-  in_lab(() => {
-    troughs = "trough,capacity_nl,dead_volume_nl\nLow profile,25000000,1200000\nDeep,100000000,4000"
-    instructions = """
-      Position  Reagent  Trough   Fill (nL)  Fill (mL)  Capacity (mL)
-      A1        Ethanol  Deep    38,596,000  38.596000     100.000000
-
-      Leave empty: A2, B1, B2
-      """
-    expect run_with("{schedule_header}Ethanol,400000,96\n", plain_deck, troughs)
-      == warned(["troughs.csv: {cut_short}"], sheet_with(instructions))
-  })
-}
-
-test "wherever in a line a file is cut, there's a warning, and it changes nothing else"
-    with scenarios {
-  files: List<(Str, Text)> = [
-    ("schedule.csv", "{positions_header}Beads,45000,96,B1\nWash,400000,96,\n"),
-    ("deck.csv", deck_fixing(["", "", "", "Dye"])),
-    ("troughs.csv", "trough,capacity_nl,dead_volume_nl\nLow profile,9,1\nDeep,100000000,4000000\n"),
-    ("reagents.csv", "{reagents_header}Beads,5000,,\nWash,,Deep,50000000\n"),
-  ]
-  (name, typed) = files[each(0..4)]
-  whole = typed.replace("\n", each("\n", "\r\n"))
-  warning = "{name}: {cut_short}\n"
-  in_lab(() => {
-    for (file, text) in files { write_file(file, text) }
-    for size in 0..=whole.size {
-      cut = whole[..size]
-      if cut.ends_with("\n") { continue }
-      write_file(name, "{cut}\n")
-      ended = run_command("{command()} --reagents reagents.csv --no-mail")
-      expect not ended.stderr.contains(cut_short)
-
-      write_file(name, cut)
-      result = run_command("{command()} --reagents reagents.csv --no-mail")
-      expect result.exit_code == ended.exit_code
-      expect result.stderr == "deck-sheet: {warning}{ended.stderr}"
-      expect result.stdout.contains("\n\nWarning: {warning}") == (result.exit_code == 0)
-      expect result.stdout.replace("Warning: {warning}", "").replace("\n\n\n", "\n\n")
-        == ended.stdout
-    }
-  })
-}
-
-test "the roster needn't end with a line break" with scenarios {
-  in_lab(() => {
-    write_file("roster.csv", roster_header + shift_row("Ben", -1h, 7h).trim_end())
-    expect run_command(command()) == CommandResult { stdout: example_sheet, stderr: mailed_to_ben }
-  })
-}
-
-test "a heading that's nearly right is still ignored, with a warning" with scenarios {
-  (schedule, deck, warning): (Text, Text, Str) = each(
-    (
-      "{schedule_header}Beads,45000,96\n",
-      deck_fixing(["Beads", "", "", ""]).replace("reagent", " Reagents"),
-      `deck.csv: column "Reagents" is ignored: did you mean "reagent"?`,
-    ),
-    (
-      "step,reagent,volume_per_channel_nl,channels,deck position\nbind,Beads,45000,96,A1\n",
-      plain_deck,
-      `schedule.csv: column "deck position" is ignored: did you mean "position"?`,
-    ),
-  )
-  in_lab(() => {
-    instructions = """
-      Position  Reagent  Trough       Fill (nL)  Fill (mL)  Capacity (mL)
-      A2        Beads    Low profile  5,712,000   5.712000      25.000000
-
-      Leave empty: A1, B1, B2
-      """
-    expect run_with(schedule, deck) == warned([warning], sheet_with(instructions))
-  })
-}
-
-// An extra column's heading, with the optional column that it's close to, if any.
-table Heading | typed: Str           | shown: Str           | close_to: Str {
-  plural      | "Reagents"           | "Reagents"           | "reagent"
-  prefixed    | "\t FIXED_REAGENT "  | "FIXED_REAGENT"      | "reagent"
-  hyphenated  | "rea\u{ad}gent name" | "rea\u{ad}gent name" | "reagent"
-  padded      | "\u{a0}Position 2 "  | "Position 2"         | "position"
-  two_lines   | "\"deck\nposition\"" | `deck\x0aposition`   | "position"
-  inside      | "composition"        | "composition"        | "position"
-  two_words   | "store agent"        | ""                   | ""
-  slot        | "slot"               | ""                   | ""
-}
-
-// Adds these columns to each line of the file, with `cell` under each heading.
-fn with_columns(file: Str, headings: [Str], cell: Str) -> Text {
-  var text = ""
-  for at, line in file.lines() {
-    text += line + headings.map(heading => ",{if at == 0 { heading } else { cell }}").join("")
-    text += "\n"
-  }
-
-  text
-}
-
-test "each heading that's close to a missing column gets a warning, and nothing else changes" (
-  drawn: List<Heading>,
-) with scenarios {
-  headings = Set.of(drawn).keys()
-  schedule: Text = each(beads_and_ethanol, with_columns(beads_and_ethanol, ["position"], ""))
-  deck: Text = each(plain_deck, deck_fixing(["", "", "", ""]))
-  var warnings = List<Text>()
-  for (name, file, column) in [("schedule", schedule, "position"), ("deck", deck, "reagent")] {
-    for heading in headings {
-      if heading.close_to != column or file.contains(column) { continue }
-      warnings.push("{name}.csv: column \"{heading.shown}\" is ignored: did you mean \"{column}\"?")
-    }
-  }
-
-  in_lab(() => {
-    plain = run_with(schedule, deck)
-    typed = headings.map(heading => heading.typed)
-    expect run_with(with_columns(schedule, typed, "B1"), with_columns(deck, typed, "Beads"))
-      == if warnings.is_empty() { plain } else { warned(warnings, plain.stdout) }
   })
 }
 
