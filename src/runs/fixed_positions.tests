@@ -1,9 +1,12 @@
 // Reagents that the deck or the schedule fixes at a position.
 import server/scenarios { CommandResult, run_command, write_file }
 import ../main {
-  Draw, Draws, Fix, Fixes, Reagent, Shape, Shapes, beads_and_ethanol, can_fit, command, deck_fixing,
-  expect_deck_is_ready, in_lab, pairs_in, plain_deck, positions_header, run_with, sheet_with,
-  stopped, taken_by, write_deck_fixing, write_run,
+  beads_and_ethanol, command, deck_fixing, in_lab, plain_deck, positions_header, run_with,
+  sheet_with, stopped,
+}
+import ./model {
+  Draw, Draws, Fix, Fixes, Reagent, Shape, Shapes, can_fit, expect_deck_is_ready, pairs_in,
+  taken_by, write_deck_fixing, write_run,
 }
 
 const beads_at_a1_and_ethanol_at_b1 = """

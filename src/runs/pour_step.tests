@@ -1,10 +1,10 @@
 // The rounding of fills by --pour-step-nl.
 import server/scenarios { CommandResult, checkpoint, run_command }
 import ../main {
-  Draws, Reagent, Shapes, command, expect_deck_is_ready, has_sheet, in_lab, lab_troughs,
-  mailed_to_ben, own_overages, reagents_header, run_with, schedule_header, sheet_with, stopped,
-  taken_by, write_run,
+  command, has_sheet, in_lab, lab_troughs, mailed_to_ben, own_overages, reagents_header, run_with,
+  schedule_header, sheet_with, stopped,
 }
+import ./model { Draws, Reagent, Shapes, expect_deck_is_ready, taken_by, write_run }
 
 test "rounded fills are printed and mailed" with scenarios {
   in_lab(() => {

@@ -1,9 +1,10 @@
 // How the files and the options are read, and the mistakes that stop a run.
 import server/scenarios { CommandResult, read_file, run_command, write_file }
 import ../main {
-  Reagent, command, deck_fixing, example_schedule, example_sheet, in_lab, lab_troughs, plain_deck,
+  command, deck_fixing, example_schedule, example_sheet, in_lab, lab_troughs, plain_deck,
   reagents_header, run_with, schedule_header, sheet_with, stopped,
 }
+import ./model { Reagent }
 
 test "the overage has to be given, and can't be negative" with scenarios {
   in_lab(() => {

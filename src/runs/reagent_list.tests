@@ -1,9 +1,10 @@
 // The overages, trough types and stocks that --reagents gives.
 import server/scenarios { CommandResult, checkpoint, run_command, write_file }
 import ../main {
-  Reagent, command, deck_fixing, has_sheet, in_lab, lab_troughs, mailed_to_ben, own_overages,
+  command, deck_fixing, has_sheet, in_lab, lab_troughs, mailed_to_ben, own_overages,
   reagents_header, run_with, said, schedule_header, sheet_with, stopped, warned,
 }
+import ./model { Reagent }
 
 test "the overages are printed and mailed, and only an unlisted reagent is remarked on"
     with scenarios {

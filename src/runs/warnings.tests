@@ -1,10 +1,12 @@
 // Which slips get a warning, and that the operator sees each one.
 import server/scenarios { CommandResult, checkpoint, read_file, run_command, write_file }
 import ../main {
-  Draws, Fixes, Reagent, Shapes, beads_and_ethanol, command, deck_fixing, example_sheet,
-  expect_deck_is_ready, has_sheet, in_lab, lab_troughs, mailed_to_ben, own_overages, plain_deck,
-  positions_header, reagents_header, roster_header, run_with, said, schedule_header, sheet_with,
-  shift_row, stopped, taken_by, warned, write_deck_fixing, write_run,
+  beads_and_ethanol, command, deck_fixing, example_sheet, has_sheet, in_lab, lab_troughs,
+  mailed_to_ben, own_overages, plain_deck, positions_header, reagents_header, roster_header,
+  run_with, said, schedule_header, sheet_with, shift_row, stopped, warned,
+}
+import ./model {
+  Draws, Fixes, Reagent, Shapes, expect_deck_is_ready, taken_by, write_deck_fixing, write_run,
 }
 
 test "the operator sees each warning, in the order in which I got them" with scenarios {
