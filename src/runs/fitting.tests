@@ -1,8 +1,22 @@
 // Which runs get a sheet, and what a refusal says of the rest.
-import server/scenarios { run_command, write_file }
-import ../main { command, in_lab, plain_deck, positions_header, run_with, schedule_header, stopped }
+import server/scenarios { CommandResult, run_command, write_file }
+import ../main {
+  command, in_lab, plain_deck, positions_header, run_with, schedule_header, sheet_with, stopped,
+}
 import ./model {
   Draws, Shapes, Volume, can_fit, expect_deck_is_ready, pairs_in, taken_by, write_run,
+}
+
+test "a schedule with no aspirations leaves every trough empty" with scenarios {
+  in_lab(() => {
+    instructions = """
+      Position  Reagent  Trough  Fill (nL)  Fill (mL)  Capacity (mL)
+
+      Leave empty: A1, A2, B1, B2
+      """
+    expect run_with(schedule_header, plain_deck)
+      == CommandResult { stdout: sheet_with(instructions) }
+  })
 }
 
 test "a refusal names each reagent that won't fit, and says why" with scenarios {
@@ -26,6 +40,15 @@ test "a refusal names each reagent that won't fit, and says why" with scenarios 
     write_file("deck.csv", "position,trough\n")
     expect run_command(command())
       == stopped(1, ["\"a\" won't fit: the run draws 2,001 nL of it, and the deck has no troughs"])
+  })
+}
+
+test "a total that's too large to count is refused, even if the rest would fit" with scenarios {
+  in_lab(() => {
+    schedule = "{schedule_header}Beads,45000,96\nWater,9223372036854775807,8\n"
+    expect run_with(schedule, plain_deck) == stopped(1, [
+      `"Water" won't fit: the run draws more than 9,223,372,036,854,775,807 nL of it`,
+    ])
   })
 }
 

@@ -1,8 +1,8 @@
 // The rounding of fills by --pour-step-nl.
 import server/scenarios { CommandResult, checkpoint, run_command }
 import ../main {
-  command, has_sheet, in_lab, lab_troughs, mailed_to_ben, own_overages, reagents_header, run_with,
-  schedule_header, sheet_with, stopped,
+  command, has_sheet, in_lab, lab_troughs, mailed_to_ben, own_overages, plain_deck, reagents_header,
+  run_with, schedule_header, sheet_with, stopped,
 }
 import ./model { Draws, Reagent, Shapes, expect_deck_is_ready, taken_by, write_run }
 
@@ -103,6 +103,23 @@ test "only a fill that would be rounded past its trough or its stock stays exact
       Leave empty: B1
       """
     expect run_with(schedule, deck, lab_troughs, reagents, pour_step: 500_000)
+      == CommandResult { stdout: sheet_with(instructions, own_overages) }
+  })
+}
+
+test "a fill isn't moved to a larger trough so that it can be rounded" with scenarios {
+  in_lab(() => {
+    schedule = "{schedule_header}Wash,45000,96\nBeads,45000,96\nEnzyme,20000,96\n"
+    reagents = "{reagents_header}Wash,,,6000000\nBeads,,,5999999\nEnzyme,,,\n"
+    instructions = """
+      Position  Reagent  Trough       Fill (nL)  Fill (mL)  Capacity (mL)  Overage (nL)
+      A2        Wash     Low profile  6,000,000   6.000000      25.000000         2,000
+      B2        Beads    Low profile  5,712,000   5.712000      25.000000         2,000
+      C1        Enzyme   Strip        2,192,000   2.192000       2.400000         2,000
+
+      Leave empty: A1, B1
+      """
+    expect run_with(schedule, "{plain_deck}C1,Strip\n", lab_troughs, reagents, pour_step: 500_000)
       == CommandResult { stdout: sheet_with(instructions, own_overages) }
   })
 }

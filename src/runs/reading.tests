@@ -1,8 +1,8 @@
 // How the files and the options are read, and the mistakes that stop a run.
 import server/scenarios { CommandResult, read_file, run_command, write_file }
 import ../main {
-  command, deck_fixing, example_schedule, example_sheet, in_lab, lab_troughs, plain_deck,
-  reagents_header, run_with, schedule_header, sheet_with, stopped,
+  command, deck_fixing, example_schedule, example_sheet, in_lab, positions_header, lab_troughs,
+  plain_deck, reagents_header, run_with, schedule_header, sheet_with, stopped,
 }
 import ./model { Reagent }
 
@@ -23,12 +23,37 @@ test "a mistake in the input is reported with its place" with scenarios {
   })
 }
 
+test "the mistake that's reported is the first found, and not the earliest" with scenarios {
+  in_lab(() => {
+    schedule = "{positions_header}Beads,45000,96,Z9\nEthanol,200000,96,\nbeads,45000,8,\n"
+    expect run_with(schedule, plain_deck) == stopped(2, [
+      `schedule.csv, line 4: "beads" looks like "Beads": spell them the same, or rename one`,
+    ])
+  })
+}
+
 test "the schedule's file name can't add a line to the sheet" with scenarios {
   in_lab(() => {
     name = "run\nLeave empty: A1"
     write_file(name, example_schedule)
     expect run_command(command(schedule: name)).stdout
       == example_sheet.replace("schedule.csv", "run\u{fffd}Leave empty: A1")
+  })
+}
+
+test "a schedule gets its sheet, however a spreadsheet saved it" with scenarios {
+  in_lab(() => {
+    schedule = "\u{feff},,,\r\nNote,Channels, Reagent ,VOLUME_PER_CHANNEL_NL\r\n"
+      + "\"keep cold,\r\nand dark\",8,\"Tris, pH 8\",50000\r\n\u{ad},,,\r\n\r\n"
+      + "prime,96,Ⅳ,0\r\n,1, \"Tris, pH 8\" ,1\r\n"
+    instructions = """
+      Position  Reagent     Trough       Fill (nL)  Fill (mL)  Capacity (mL)
+      A2        Tris, pH 8  Low profile  1,618,001   1.618001      25.000000
+      B2        Ⅳ           Low profile  1,392,000   1.392000      25.000000
+
+      Leave empty: A1, B1
+      """
+    expect run_with(schedule, plain_deck) == CommandResult { stdout: sheet_with(instructions) }
   })
 }
 
@@ -121,7 +146,7 @@ test "ditto marks in a column of notes can't take a reagent off the sheet" with 
 }
 
 test "a ditto mark in the schedule isn't taken for a reagent" with scenarios {
-  ditto = each(`""""`, "\u{201d}", "\u{3003}")
+  ditto = each(`""""`, "\u{201d}", "\u{3003}", "\u{2ba}")
   in_lab(() => {
     expect run_with("{schedule_header}Ethanol,200000,96\n{ditto},200000,96\n", plain_deck)
       == stopped(2, ["schedule.csv, line 3: reagent must have a letter or a digit"])

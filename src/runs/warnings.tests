@@ -9,6 +9,8 @@ import ./model {
   Draws, Fixes, Reagent, Shapes, expect_deck_is_ready, taken_by, write_deck_fixing, write_run,
 }
 
+const cut_short = "there's no line break at the end, so it may be cut short"
+
 test "the operator sees each warning, in the order in which I got them" with scenarios {
   in_lab(() => {
     unused = `deck.csv, line 2: "Bead" is fixed at A1, but the schedule doesn't use it`
@@ -30,6 +32,34 @@ test "the operator sees each warning, in the order in which I got them" with sce
       lab_troughs,
       "{reagents_header}Beads,5000,,\nTris HCl,9000,Deep,\n",
     ) == CommandResult { stdout: expected, stderr: said([unused, unlisted]) }
+  })
+}
+
+test "each file's warnings come as it's read, and then those about reagents" with scenarios {
+  in_lab(() => {
+    schedule =
+      "reagent,volume_per_channel_nl,channels,Positions\n" + "Beads,45000,96,A1\nWash,100000,96,B1"
+    deck = deck_fixing(["Bead", "", "", ""]).trim_end()
+    troughs =
+      "trough,capacity_nl,dead_volume_nl\n" + "Low profile,25000000,1200000\nDeep,100000000,4000000"
+    warnings: List<Text> = [
+      "schedule.csv: {cut_short}",
+      `schedule.csv: column "Positions" is ignored: did you mean "position"?`,
+      "troughs.csv: {cut_short}",
+      "deck.csv: {cut_short}",
+      "reagents.csv: {cut_short}",
+      `deck.csv, line 2: "Bead" is fixed at A1, but the schedule doesn't use it`,
+      `schedule.csv, line 3: "Wash" isn't in the reagent list`,
+    ]
+    instructions = """
+      Position  Reagent  Trough        Fill (nL)  Fill (mL)  Capacity (mL)  Overage (nL)
+      A2        Wash     Low profile  10,992,000  10.992000      25.000000         2,000
+      B2        Beads    Low profile   6,000,000   6.000000      25.000000         5,000
+
+      Leave empty: A1, B1
+      """
+    expect run_with(schedule, deck, troughs, "{reagents_header}Beads,5000,,")
+      == warned(warnings, sheet_with(instructions, own_overages))
   })
 }
 
@@ -91,8 +121,6 @@ test "an unlisted reagent is named once, even if there's no room" with scenarios
     ])
   })
 }
-
-const cut_short = "there's no line break at the end, so it may be cut short"
 
 test "a schedule that's cut short is read as it stands, with a warning" with scenarios {
   in_lab(() => {
