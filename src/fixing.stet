@@ -1,6 +1,6 @@
 // Fixes reagents at the positions that the deck and the schedule give them.
+import ./cells { spelled_twice, spelling_key }
 import ./deck { Deck, Slot }
-import ./rows { spelled_twice, spelling_key }
 
 pub type Source = deck | schedule | reagents
 

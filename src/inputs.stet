@@ -1,12 +1,13 @@
 // Reads the schedule, the trough types, the deck layout and the reagent list from CSV.
 import csv
+import ./cells {
+  Name, NameOrBlank, Reagent, ReagentOrBlank, VolumeOrBlank, has_letter_or_digit, looks_blank,
+  name_in, spelled_twice, spelling_key, volume_in,
+}
+import ./csv_file { BadRow, NearMiss, each_row }
 import ./deck { Deck, Slot, Trough }
 import ./fixing { Mention, Origin }
 import ./reagents { Limits, Listing }
-import ./rows {
-  BadRow, Name, NameOrBlank, NearMiss, Reagent, ReagentOrBlank, VolumeOrBlank, each_row,
-  has_letter_or_digit, looks_blank, name_in, spelled_twice, spelling_key, volume_in,
-}
 import ./schedule { Aspiration, Channels }
 import ./units { Nanolitres }
 

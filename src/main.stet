@@ -3,13 +3,14 @@ import cli
 import io
 import printf
 import system
+import ./cells { has_letter_or_digit }
+import ./csv_file { BadRow, NearMiss }
 import ./delivery { Mailer }
 import ./fixing { Origin }
 import ./inputs
 import ./plan { PourStep }
 import ./reagents { Needs }
 import ./roster
-import ./rows { BadRow, NearMiss, has_letter_or_digit }
 import ./sheet { Sheet }
 import ./units { Nanolitres }
 

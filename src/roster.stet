@@ -3,7 +3,8 @@ import csv
 import smtp
 import time
 import unicode
-import ./rows { BadRow, Name, each_row }
+import ./cells { Name }
+import ./csv_file { BadRow, each_row }
 
 // A shift includes the moment of its start, but not that of its end.
 pub data Shift { operator: smtp.Mailbox, start: Moment, end: Moment }

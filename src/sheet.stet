@@ -1,11 +1,11 @@
 // The words that people read: the setup sheet, and why a schedule was refused.
 import system
 import unicode
+import ./cells { spelling_key }
 import ./deck { Deck, Slot }
 import ./fixing { Mention, with_fixes }
 import ./plan { Demand, NoRoom, PourStep, Station, round_fills, set_up, to_pour }
 import ./reagents { Limits, Needs }
-import ./rows { spelling_key }
 import ./schedule { Aspiration, drawn }
 import ./units { in_millilitres }
 
