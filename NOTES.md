@@ -23,7 +23,7 @@
 11. Every warning that I get for a sheet is on that sheet, printed and mailed, and no warning
     changes a position, a fill or the exit code.
 12. No file is refused for having blank headings, however many. In every file, a heading or a cell
-    is blank if it has only spaces and invisible characters, and a row of blank cells is ignored.
+    is blank if it has only spaces and invisible characters.
 
 ## Other rules
 
@@ -40,6 +40,8 @@ Reading the files:
 - Columns may be in any order and any case, and ordinary spaces and tabs around a cell are ignored.
   The deck's `reagent` and the schedule's `position` are also found if the heading has other spacing
   or invisible characters.
+- A blank row is ignored. But if it has a line break in quotes, it has to come after the header and
+  have as many cells.
 - A file is refused if two of its columns have the same name, even ones that aren't used, or if a
   row that isn't blank has more or fewer cells than the header.
 - A cell in quotes may have line breaks. But its row is refused if two of its lines have enough

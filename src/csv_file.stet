@@ -11,9 +11,9 @@ fn is_blank_cell(typed: Str) -> Bool {
   looks_blank(typed.trim().strip_prefix("\"")?.strip_suffix("\"") else typed)
 }
 
-// Empties each line that has only blank cells. The CSV reader would take one for the header, or
-// refuse it for its number of cells, but it skips an empty line and still counts it.
-fn with_blank_rows_emptied(text: Str) -> Text {
+// The CSV reader would take a line of blank cells for the header, or refuse it for its number of
+// cells. But it skips an empty line, and still counts it.
+fn with_blank_lines_emptied(text: Str) -> Text {
   var kept = ""
   for line in text.trim_prefix("\u{feff}").split('\n') {
     if not line.split(',').all(is_blank_cell) { kept.add(line) }
@@ -23,19 +23,46 @@ fn with_blank_rows_emptied(text: Str) -> Text {
   kept
 }
 
+fn without_first_lines(text: Str, count: Int) -> Str {
+  var rest: Str = text
+  for _ in 0..count { rest = rest.cut('\n').1 else "" }
+  rest
+}
+
 // The CSV reader only lets a heading repeat if it's empty, and checks that before it can rename
-// any. So this writes the header again, and keeps every row on the line where it was.
+// any. So this writes the header again.
 fn with_blank_headings_emptied(text: Str) -> Text {
   var reader = csv.reader(text, ',')
   if not reader.next() { return text }
   var writer = csv.Writer.for_programs(',')
   writer.write_row(reader.row.map(heading => if looks_blank(heading) { "" } else { heading }))
-  top = "\n".repeat(reader.line - 1) + writer.take_text()
+  header = writer.take_text()
 
-  last_line = reader.line + reader.row.sum(heading => heading.count("\n"))
-  var rest: Str = text
-  for _ in 0..last_line { rest = rest.cut('\n').1 else "" }
-  top + "\n".repeat(last_line - top.count("\n")) + rest
+  // If a blank heading had line breaks, empty lines take their place.
+  lines_above = reader.line - 1
+  old_height = 1 + reader.row.sum(heading => heading.count("\n"))
+  lines_lost = old_height - header.count("\n")
+  rows = without_first_lines(text, lines_above + old_height)
+  "\n".repeat(lines_above) + header + "\n".repeat(lines_lost) + rows
+}
+
+// Rewrites what people and spreadsheets write as strict CSV, and keeps the number of every row's
+// line. The headings come last, since the CSV reader has to find the header: it would take a
+// blank line for that, and would refuse the spaces around a heading that's in quotes.
+fn tidied(typed: Str) -> Text {
+  var text = with_blank_lines_emptied(typed)
+  text = csv.repair(text, ',', csv.Leniency { trim_around_quotes: true })
+  with_blank_headings_emptied(text)
+}
+
+// Moves to the next row that isn't blank. Tidying looks at a line at a time, so it leaves a blank
+// row that has a line break in quotes. Only the reader can tell where such a row ends.
+fn next_row(edit reader: csv.Reader) -> Bool {
+  while reader.next() {
+    if not reader.row.all(cell => looks_blank(cell)) { return true }
+  }
+
+  false
 }
 
 // To a CSV reader, a stray quote mark, such as a ditto mark, starts a cell that runs on to the next
@@ -80,9 +107,8 @@ pub fn each_row<T: csv.Csv + Owned>(
   handle: fn(Int, take T) fails BadRow,
 ) -> List<NearMiss> fails BadRow {
   {
-    leniency = csv.Leniency { trim_around_quotes: true }
-    tidied = with_blank_headings_emptied(csv.repair(with_blank_rows_emptied(text), ',', leniency))
-    var reader = csv.named_reader(tidied, ',')
+    strict = tidied(text)
+    var reader = csv.named_reader(strict, ',')
     refuse_joined_rows(reader.names, reader.line)
     near_misses = near_misses_in(reader.names, optional)
     reader.rename_columns(heading => column_name(heading, optional))
@@ -93,9 +119,7 @@ pub fn each_row<T: csv.Csv + Owned>(
     }
 
     options = csv.RecordOptions { allow_missing: optional, trim_cells: true }
-    while reader.next() {
-      // A blank row is still here if one of its cells has a line break.
-      if reader.row.all(cell => looks_blank(cell)) { continue }
+    while next_row(edit reader) {
       refuse_joined_rows(reader.row, reader.line)
       handle(reader.line, reader.decode<T>(options))
     }

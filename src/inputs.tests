@@ -60,6 +60,11 @@ test "a row of empty cells in quotes is blank too" {
   expect aspirations_in("{schedule_header},\"\u{ad}\n\",\n").is_empty()
 }
 
+test "a blank row with a line break in quotes has to follow the header, and match its length" {
+  expect schedule_problem("\"\n\"\n").starts_with("2: ")
+  expect parse_schedule(",\"\n\",\n{schedule_header}") fails BadRow { line: 1, .. }
+}
+
 test "a row of empty cells in quotes isn't taken for the header, or refused for its length" {
   aspirations = [Aspiration { reagent: "a", volume_per_channel: 5, channels: 8 }]
   expect aspirations_in("\"\",\"\",\"\"\r\n{schedule_header}a,5,8\n") == aspirations
