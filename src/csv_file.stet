@@ -2,6 +2,7 @@
 import csv
 import unicode
 import ./cells { looks_blank, spelling_key }
+import ./sources { Source }
 
 // A mistake in an input file, and the line on which its row starts.
 pub data BadRow { line: Int, problem: Text }
@@ -86,31 +87,26 @@ fn column_name(heading: Str, optional: [Str]) -> Text {
   if optional.has(key) { key } else { heading.trim().lower_ascii() }
 }
 
-// A heading that's ignored, but may have been meant for an optional column that the file lacks.
-pub data NearMiss { heading: Text, column: Text }
+// A file that's been tidied, and is ready to have its rows read.
+pub type CsvFile { pub readonly source: Source, strict: Text, headings: List<Text> }
 
-fn near_misses_in(headings: [Text], optional: [Str]) -> List<NearMiss> {
-  missing = optional.filter(column => headings.all(each => column_name(each, optional) != column))
-  missing.flat_map(column => headings.filter_map(heading => {
-    // A key has no spaces, so that of a whole heading would find "reagent" in "store agent".
-    if not unicode.words(heading).any(word => spelling_key(word).contains(column)) { return none }
+fn unreadable(error: csv.ParseError) -> BadRow {
+  BadRow { line: error.line, problem: "{error.kind.message()}" }
+}
 
-    NearMiss { heading: unicode.trim(heading), column }
-  }))
+pub fn CsvFile.new(source: Source, typed: Str) -> CsvFile {
+  strict = tidied(typed) catch e { fail unreadable(e) }
+  headings = (copy csv.named_reader(strict, ',').names) catch e { fail unreadable(e) }
+  CsvFile { source, strict, headings }
 }
 
 // Passes each row to `handle`, with its line. Columns are found by name, and others are ignored.
-// The file may lack those in `optional`. Returns the headings that may have been meant for them.
-pub fn each_row<T: csv.Csv + Owned>(
-  text: Str,
-  optional: [Str] = [],
-  handle: fn(Int, take T) fails BadRow,
-) -> List<NearMiss> fails BadRow {
+pub fn CsvFile.each_row<T: csv.Csv + Owned>(self, handle: fn(Int, take T) fails BadRow)
+    fails BadRow {
+  optional = @source.optional_columns
   {
-    strict = tidied(text)
-    var reader = csv.named_reader(strict, ',')
+    var reader = csv.named_reader(@strict, ',')
     refuse_joined_rows(reader.names, reader.line)
-    near_misses = near_misses_in(reader.names, optional)
     reader.rename_columns(heading => column_name(heading, optional))
     for column in csv.column_names<T>() {
       if not reader.names.has(column) and not optional.has(column) {
@@ -123,13 +119,24 @@ pub fn each_row<T: csv.Csv + Owned>(
       refuse_joined_rows(reader.row, reader.line)
       handle(reader.line, reader.decode<T>(options))
     }
-
-    near_misses
   } catch e {
     fail match e {
       BadRow(bad) => bad
-      csv.ParseError(bad) => BadRow { line: bad.line, problem: "{bad.kind.message()}" }
+      csv.ParseError(bad) => unreadable(bad)
       csv.RecordError(bad) => BadRow { line: bad.line, problem: "{bad.column} {bad.message}" }
     }
   }
+}
+
+// A heading that's ignored, but may have been meant for an optional column that the file lacks.
+pub data NearMiss { heading: Text, column: Text }
+
+pub fn CsvFile.near_misses(self) -> List<NearMiss> {
+  optional = @source.optional_columns
+  missing = optional.filter(column => @headings.all(each => column_name(each, optional) != column))
+  missing.flat_map(column => @headings.filter_map(heading => {
+    // A key has no spaces, so that of a whole heading would find "reagent" in "store agent".
+    if not unicode.words(heading).any(word => spelling_key(word).contains(column)) { return none }
+    NearMiss { heading: unicode.trim(heading), column }
+  }))
 }

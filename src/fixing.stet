@@ -1,11 +1,7 @@
 // Fixes reagents at the positions that the deck and the schedule give them.
 import ./cells { spelled_twice, spelling_key }
 import ./deck { Deck, Slot }
-
-pub type Source = deck | schedule | reagents
-
-// Where a row starts.
-pub data Origin { file: Source, line: Int }
+import ./sources { Origin }
 
 // A row that names a reagent, and may say where it goes.
 pub data Mention { origin: Origin, reagent: Text, position: Text? }

@@ -4,11 +4,12 @@ import ./cells {
   Name, NameOrBlank, Reagent, ReagentOrBlank, VolumeOrBlank, has_letter_or_digit, looks_blank,
   name_in, spelled_twice, spelling_key, volume_in,
 }
-import ./csv_file { BadRow, NearMiss, each_row }
+import ./csv_file { BadRow, CsvFile }
 import ./deck { Deck, Slot, Trough }
-import ./fixing { Mention, Origin }
+import ./fixing { Mention }
 import ./reagents { Limits, Listing }
 import ./schedule { Aspiration, Channels }
+import ./sources { Origin }
 import ./units { Nanolitres }
 
 data AspirationRow is csv.Csv {
@@ -29,21 +30,17 @@ data ListingRow is csv.Csv {
 }
 
 // `mentions` has each reagent's first row, and the first that gives it each position.
-pub data ScheduleFile {
-  aspirations: List<Aspiration>,
-  mentions: List<Mention>,
-  near_misses: List<NearMiss>,
-}
+pub data ScheduleFile { aspirations: List<Aspiration>, mentions: List<Mention> }
 
 // Nothing is fixed in `deck` yet. `mentions` has each row that gives a reagent.
-pub data DeckFile { deck: Deck, mentions: List<Mention>, near_misses: List<NearMiss> }
+pub data DeckFile { deck: Deck, mentions: List<Mention> }
 
 // `mentions` has each row. Their spellings haven't been compared yet.
 pub data ReagentsFile { list: Map<Text, Listing>, mentions: List<Mention> }
 
 // Two spellings of a name are refused. As two reagents they might put one liquid at two positions,
 // and as one they might mix up "1 mM" with "1 MM".
-pub fn parse_schedule(text: Str) -> ScheduleFile {
+pub fn parse_schedule(file: CsvFile) -> ScheduleFile {
   claim if succeeds {
     every a in result.aspirations {
       every b in result.aspirations {
@@ -65,7 +62,7 @@ pub fn parse_schedule(text: Str) -> ScheduleFile {
 
   var schedule = List<Aspiration>(), mentions = List<Mention>(), spellings = Map<Text, Text>()
   var said = Set<(Text, Text)>()
-  near_misses = each_row<AspirationRow>(text, optional: ["position"], (line, row) => {
+  file.each_row<AspirationRow>((line, row) => {
     invariant every each in schedule { spellings.get(spelling_key(each.reagent)) == each.reagent }
     invariant every _, name in spellings {
       any mention in mentions { mention.reagent == name }
@@ -100,13 +97,13 @@ pub fn parse_schedule(text: Str) -> ScheduleFile {
     })
   })
 
-  ScheduleFile { aspirations: schedule, mentions, near_misses }
+  ScheduleFile { aspirations: schedule, mentions }
 }
 
 // Returns the trough types by their spelling keys.
-pub fn parse_troughs(text: Str) -> Map<Text, Trough> {
+pub fn parse_troughs(file: CsvFile) -> Map<Text, Trough> {
   var troughs = Map<Text, Trough>()
-  _ = each_row<TroughRow>(text, (line, row) => {
+  file.each_row<TroughRow>((line, row) => {
     key = spelling_key(row.trough)
     if troughs.has(key) {
       fail BadRow { line, problem: "trough \"{row.trough}\" is listed twice" }
@@ -132,14 +129,14 @@ fn find_trough(name: Str, troughs: Map<Text, Trough>, line: Int) -> Trough {
 }
 
 // `troughs` is what `parse_troughs` returned.
-pub fn parse_deck(text: Str, troughs: Map<Text, Trough>) -> DeckFile {
+pub fn parse_deck(file: CsvFile, troughs: Map<Text, Trough>) -> DeckFile {
   // Nor is one position there twice, under two spellings.
   claim if succeeds {
     result.deck.slots.all_distinct(slot => spelling_key(slot.position))
   }
 
   var deck = Deck.new(), mentions = List<Mention>(), positions = Set<Text>()
-  near_misses = each_row<SlotRow>(text, optional: ["reagent"], (line, row) => {
+  file.each_row<SlotRow>((line, row) => {
     invariant every slot in deck.slots { positions.has(spelling_key(slot.position)) }
     invariant deck.slots.all_distinct(slot => spelling_key(slot.position))
 
@@ -155,7 +152,7 @@ pub fn parse_deck(text: Str, troughs: Map<Text, Trough>) -> DeckFile {
     }
   })
 
-  DeckFile { deck, mentions, near_misses }
+  DeckFile { deck, mentions }
 }
 
 // Returns the types that a cell names, as the troughs file spells them, or none if it's blank.
@@ -174,7 +171,7 @@ fn types_in(cell: Str, troughs: Map<Text, Trough>, line: Int) -> Set<Text>? {
 }
 
 // `troughs` is what `parse_troughs` returned.
-pub fn parse_reagents(text: Str, troughs: Map<Text, Trough>) -> ReagentsFile {
+pub fn parse_reagents(file: CsvFile, troughs: Map<Text, Trough>) -> ReagentsFile {
   // A check of the mentions' spellings covers every listing's, so none is missed for its spelling.
   claim if succeeds {
     every reagent, _ in result.list {
@@ -183,7 +180,7 @@ pub fn parse_reagents(text: Str, troughs: Map<Text, Trough>) -> ReagentsFile {
   }
 
   var list = Map<Text, Listing>(), mentions = List<Mention>()
-  _ = each_row<ListingRow>(text, (line, row) => {
+  file.each_row<ListingRow>((line, row) => {
     invariant every reagent, _ in list {
       any mention in mentions { mention.reagent == reagent }
     }

@@ -1,23 +1,34 @@
 const schedule_header = "reagent,volume_per_channel_nl,channels\n"
 const troughs_header = "trough,capacity_nl,dead_volume_nl\n"
 
+fn read_schedule(text: Str) -> ScheduleFile { parse_schedule(CsvFile.new(:schedule, text)) }
+fn read_troughs(text: Str) -> Map<Text, Trough> { parse_troughs(CsvFile.new(:troughs, text)) }
+
+fn read_deck(text: Str, troughs: Map<Text, Trough>) -> DeckFile {
+  parse_deck(CsvFile.new(:deck, text), troughs)
+}
+
+fn read_reagents(text: Str, troughs: Map<Text, Trough>) -> ReagentsFile {
+  parse_reagents(CsvFile.new(:reagents, text), troughs)
+}
+
 fn problem_in(parse: fn() fails BadRow) -> Text {
   parse() catch bad { return "{bad.line}: {bad.problem}" }
   "none"
 }
 
 fn schedule_problem(rows: Str) -> Text {
-  problem_in(() => { _ = parse_schedule("{schedule_header}{rows}") })
+  problem_in(() => { _ = read_schedule("{schedule_header}{rows}") })
 }
 
-fn aspirations_in(text: Str) -> List<Aspiration> { parse_schedule(text).aspirations }
+fn aspirations_in(text: Str) -> List<Aspiration> { read_schedule(text).aspirations }
 
 fn troughs_problem(rows: Str) -> Text {
-  problem_in(() => { _ = parse_troughs("{troughs_header}{rows}") })
+  problem_in(() => { _ = read_troughs("{troughs_header}{rows}") })
 }
 
 fn deck_with(rows: Str) -> Deck {
-  parse_deck("position,trough\n{rows}", parse_troughs("{troughs_header}Deep,900,50\n")).deck
+  read_deck("position,trough\n{rows}", read_troughs("{troughs_header}Deep,900,50\n")).deck
 }
 
 fn deck_problem(rows: Str) -> Text {
@@ -48,7 +59,7 @@ test "a blank row is ignored, wherever it is and however many cells it has" {
 
   // It still counts as a line.
   expect schedule_problem("{blank}a,1,0") == "3: channels must be 1 or more"
-  expect parse_schedule("{blank}reagent,channels\n") fails BadRow {
+  expect read_schedule("{blank}reagent,channels\n") fails BadRow {
     line: 2,
     problem: "there's no column called volume_per_channel_nl",
   }
@@ -62,7 +73,7 @@ test "a row of empty cells in quotes is blank too" {
 
 test "a blank row with a line break in quotes has to follow the header, and match its length" {
   expect schedule_problem("\"\n\"\n").starts_with("2: ")
-  expect parse_schedule(",\"\n\",\n{schedule_header}") fails BadRow { line: 1, .. }
+  expect read_schedule(",\"\n\",\n{schedule_header}") fails BadRow { line: 1, .. }
 }
 
 test "a row of empty cells in quotes isn't taken for the header, or refused for its length" {
@@ -93,7 +104,7 @@ test "a blank row changes nothing but the lines' numbers, however it's written" 
   blank = cells.map(cell => cell.typed()).join(",") + each("\n", "\r\n")
   text = "{blank}{schedule_header}{blank}a,5,8\n{blank}"
   expect aspirations_in(text) == [Aspiration { reagent: "a", volume_per_channel: 5, channels: 8 }]
-  expect parse_schedule("{text}a,5,0") fails BadRow { line: 6, .. }
+  expect read_schedule("{text}a,5,0") fails BadRow { line: 6, .. }
 }
 
 test "a row with anything in it is never taken for a blank one" {
@@ -102,20 +113,21 @@ test "a row with anything in it is never taken for a blank one" {
 }
 
 test "two columns can't have the same name" {
-  expect parse_schedule(
-    "reagent,volume_per_channel_nl,channels,Channels\na,5,1,96\n"
-  ) fails BadRow { line: 1, problem: "two columns have the same name" }
+  expect read_schedule("reagent,volume_per_channel_nl,channels,Channels\na,5,1,96\n") fails BadRow {
+    line: 1,
+    problem: "two columns have the same name",
+  }
 }
 
 test "blank headings hide no repeated one, and move no line's number" {
   blanks = each(" , ,", "\"\n\",\"\n\",", "\u{ad},\" \r\n\",")
-  expect parse_schedule("\n{blanks}note,note,{schedule_header}") fails BadRow {
+  expect read_schedule("\n{blanks}note,note,{schedule_header}") fails BadRow {
     line: 2,
     problem: "two columns have the same name",
   }
 
   header = "\n{blanks}\"a \"\"long\"\",\nnote\",{schedule_header}"
-  expect problem_in(() => { _ = parse_schedule("{header},,,a,5,8\n,,,a,5,0\n") })
+  expect problem_in(() => { _ = read_schedule("{header},,,a,5,8\n,,,a,5,0\n") })
     == "{header.count("\n") + 2}: channels must be 1 or more"
 }
 
@@ -170,11 +182,11 @@ test "whatever the notes say, a schedule is read whole or refused" (notes: Notes
 }
 
 test "a stray quote mark can't hide a row in the header, or in the deck" {
-  expect parse_schedule(
+  expect read_schedule(
     "reagent,volume_per_channel_nl,channels,\"note\na,5,8,tip 2\"\n"
   ) fails BadRow { line: 1, .. }
-  troughs = parse_troughs("{troughs_header}Deep,900,50\n")
-  expect parse_deck("position,trough,note\nA1,Deep,\"\nA2,Deep,\"\n", troughs) fails BadRow {
+  troughs = read_troughs("{troughs_header}Deep,900,50\n")
+  expect read_deck("position,trough,note\nA1,Deep,\"\nA2,Deep,\"\n", troughs) fails BadRow {
     line: 2,
     ..,
   }
@@ -182,8 +194,8 @@ test "a stray quote mark can't hide a row in the header, or in the deck" {
 
 test "a trough is read as it was written, whatever its size" (a: Nanolitres, b: Nanolitres) {
   trough = Trough { name: "Deep", capacity: max(a, b), dead_volume: min(a, b) }
-  troughs = parse_troughs("{troughs_header}Deep,{trough.capacity},{trough.dead_volume}")
-  expect parse_deck("position,trough\nA1,Deep", troughs).deck.slots
+  troughs = read_troughs("{troughs_header}Deep,{trough.capacity},{trough.dead_volume}")
+  expect read_deck("position,trough\nA1,Deep", troughs).deck.slots
     == [Slot { position: "A1", trough }]
 }
 
@@ -245,9 +257,9 @@ test "in every file, a reagent's name is taken just if it has a letter or a digi
 }
 
 test "a position or a trough type needs no letter or digit" {
-  troughs = parse_troughs("{troughs_header}*,900,50\n")
-  expect parse_deck("position,trough\n#,*\n", troughs).deck.slots.size == 1
-  expect said(parse_schedule("position,{schedule_header}#,a,1,1\n").mentions) == ["2: a at #"]
+  troughs = read_troughs("{troughs_header}*,900,50\n")
+  expect read_deck("position,trough\n#,*\n", troughs).deck.slots.size == 1
+  expect said(read_schedule("position,{schedule_header}#,a,1,1\n").mentions) == ["2: a at #"]
 }
 
 test "one reagent can't be spelled in two ways" {
@@ -269,8 +281,8 @@ test "spellings are compared beyond ASCII, in reagents, trough types and positio
   expect troughs_problem("{first},9,1\n{other},9,1") == "3: trough \"{other}\" is listed twice"
   expect deck_problem("{first},Deep\n{other},Deep") == "3: position \"{other}\" is listed twice"
 
-  troughs = parse_troughs("{troughs_header}{first},9,1")
-  expect parse_deck("position,trough\nA1,{other}", troughs).deck.slots[0].trough.name == first
+  troughs = read_troughs("{troughs_header}{first},9,1")
+  expect read_deck("position,trough\nA1,{other}", troughs).deck.slots[0].trough.name == first
 }
 
 test "names that a person can tell apart are different reagents" {
@@ -285,8 +297,8 @@ test "names that a person can tell apart are different reagents" {
 }
 
 test "a file with no header, a missing column or a broken row is refused" {
-  expect parse_schedule("") fails BadRow { line: 1, problem: "there's no column called reagent" }
-  expect parse_schedule("reagent,volume_per_channel_nl\n") fails BadRow {
+  expect read_schedule("") fails BadRow { line: 1, problem: "there's no column called reagent" }
+  expect read_schedule("reagent,volume_per_channel_nl\n") fails BadRow {
     line: 1,
     problem: "there's no column called channels",
   }
@@ -316,7 +328,7 @@ fn said(mentions: [Mention]) -> List<Text> {
 }
 
 fn said_by_deck(text: Str) -> List<Text> {
-  said(parse_deck(text, parse_troughs("{troughs_header}Deep,900,50\n")).mentions)
+  said(read_deck(text, read_troughs("{troughs_header}Deep,900,50\n")).mentions)
 }
 
 test "a cell with nothing to see in it fixes nothing" {
@@ -324,7 +336,7 @@ test "a cell with nothing to see in it fixes nothing" {
   expect said_by_deck("position,trough,reagent\nA1,Deep, Beads \nA2,Deep,{blank}\n")
     == ["2: Beads at A1"]
   text = "reagent,volume_per_channel_nl,channels,position\na,1,1,{blank}\na,1,1, b1 \na,1,1,{blank}"
-  expect said(parse_schedule(text).mentions) == ["2: a at any", "{3 + blank.count("\n")}: a at b1"]
+  expect said(read_schedule(text).mentions) == ["2: a at any", "{3 + blank.count("\n")}: a at b1"]
   expect aspirations_in(text).size == 3
 }
 
@@ -332,7 +344,7 @@ test "a column that fixes reagents is found however its heading is spelled" {
   (before, after) = each(("", ""), (" ", "\t"), ("", "\u{a0}"), ("\u{200b}", ""))
   expect said_by_deck("{before}Reagent{after},position,trough\nBeads,A1,Deep") == ["2: Beads at A1"]
   text = "{before}POSITION{after},{schedule_header}A1,Beads,1,1"
-  expect said(parse_schedule(text).mentions) == ["2: Beads at A1"]
+  expect said(read_schedule(text).mentions) == ["2: Beads at A1"]
   expect said_by_deck("reagent,{before}Reagent{after},position,trough\n") fails BadRow {
     line: 1,
     problem: "two columns have the same name",
@@ -357,8 +369,8 @@ test "whatever its character, a cell is blank just if it has no spelling to comp
 const reagents_header = "reagent,overage_nl,troughs,stock_nl\n"
 
 fn list_with(rows: Str) -> Map<Text, Listing> {
-  troughs = parse_troughs("{troughs_header}Deep,900,50\nDeep PP,900,60\nStrip,9,1\n")
-  parse_reagents("{reagents_header}{rows}", troughs).list
+  troughs = read_troughs("{troughs_header}Deep,900,50\nDeep PP,900,60\nStrip,9,1\n")
+  read_reagents("{reagents_header}{rows}", troughs).list
 }
 
 fn list_problem(rows: Str) -> Text {
@@ -418,6 +430,6 @@ test "a reagent's trough type can't be unknown or empty" {
 test "the list needs all four headings" {
   column = each("reagent", "overage_nl", "troughs", "stock_nl")
   expect problem_in(() => {
-    _ = parse_reagents(reagents_header.replace(column, "note"), Map())
+    _ = read_reagents(reagents_header.replace(column, "note"), Map())
   }) == "1: there's no column called {column}"
 }

@@ -4,42 +4,55 @@ import io
 import printf
 import system
 import ./cells { has_letter_or_digit }
-import ./csv_file { BadRow, NearMiss }
+import ./csv_file { BadRow, CsvFile, NearMiss }
 import ./delivery { Mailer }
-import ./fixing { Origin }
+import ./fixing
 import ./inputs
 import ./plan { PourStep }
 import ./reagents { Needs }
 import ./roster
 import ./sheet { Sheet }
+import ./sources { Origin, Source }
 import ./units { Nanolitres }
 
 // Nothing is printed or mailed for a schedule that was refused.
 claim before io.write_stdout(_) { plan.set_up returned _ }
 claim before Mailer.send(_, _, _) { plan.set_up returned _ }
 
-spec fn was_read(file: cli.File, text: Str) -> Bool {
-  any io.read_text(path, _) returned contents { path == file.path() and contents == text }
+// `file` was made, as that source, from the text of the file that the command line names.
+spec fn was_read(named: cli.File, source: Source, file: CsvFile) -> Bool {
+  any io.read_text(path, _) returned contents {
+    path == named.path()
+      and any CsvFile.new(made_as, text) returned made {
+        made_as == source and text == contents and identical(made, file)
+      }
+  }
 }
 
 // The plan is made from the files and the overage that the command line gives.
-claim before inputs.parse_schedule(text) {
-  any cli.read<Options>(_, _, _, _, _) returned options { was_read(options.schedule, text) }
+claim before inputs.parse_schedule(file) {
+  any cli.read<Options>(_, _, _, _, _) returned options {
+    was_read(options.schedule, :schedule, file)
+  }
 }
 
-claim before inputs.parse_troughs(text) {
-  any cli.read<Options>(_, _, _, _, _) returned options { was_read(options.troughs, text) }
+claim before inputs.parse_troughs(file) {
+  any cli.read<Options>(_, _, _, _, _) returned options {
+    was_read(options.troughs, :troughs, file)
+  }
 }
 
-claim before inputs.parse_deck(text, troughs) {
-  (any inputs.parse_troughs(_) returned parsed { identical(parsed, troughs) })
-    and any cli.read<Options>(_, _, _, _, _) returned options { was_read(options.deck, text) }
-}
-
-claim before inputs.parse_reagents(text, troughs) {
+claim before inputs.parse_deck(file, troughs) {
   (any inputs.parse_troughs(_) returned parsed { identical(parsed, troughs) })
     and any cli.read<Options>(_, _, _, _, _) returned options {
-      options.reagents is some(file) and was_read(file, text)
+      was_read(options.deck, :deck, file)
+    }
+}
+
+claim before inputs.parse_reagents(file, troughs) {
+  (any inputs.parse_troughs(_) returned parsed { identical(parsed, troughs) })
+    and any cli.read<Options>(_, _, _, _, _) returned options {
+      options.reagents is some(named) and was_read(named, :reagents, file)
     }
 }
 
@@ -118,9 +131,9 @@ claim never uses Log except [say, cli.read, cli.report, Mailer.from_settings, Ma
 claim never uses Stderr except [cli.read, cli.report]
 
 // Mail only goes to the operator whom the roster file has on shift, at the time on the clock.
-claim before roster.parse(text) {
+claim before roster.parse(file) {
   any cli.read<Options>(_, _, _, _, _) returned options {
-    options.roster is some(file) and was_read(file, text)
+    options.roster is some(named) and was_read(named, :roster, file)
   }
 }
 
@@ -183,11 +196,12 @@ fn warn(edit warnings: List<Text>, more: [Text]) {
   }
 }
 
-fn load<T: Owned>(file: cli.File, parse: fn(Str) -> T fails BadRow) -> T {
-  text = io.read_text(file.path()) catch e { fail stop(:bad_input, "{e.unquoted()}") }
-  parse(text) catch bad {
-    fail stop(:bad_input, "{file.path()}, line {bad.line}: {bad.problem}")
-  }
+fn read_text(named: cli.File) -> Text {
+  io.read_text(named.path()) catch e { fail stop(:bad_input, "{e.unquoted()}") }
+}
+
+fn stop_at(named: cli.File, bad: BadRow) -> Stop {
+  stop(:bad_input, "{named.path()}, line {bad.line}: {bad.problem}")
 }
 
 // A last cell that's cut short may still be a number or a name, and this is the only sign of it.
@@ -196,44 +210,51 @@ fn cut_warnings(file: cli.File, text: Str) -> List<Text> {
   ["{file.path()}: there's no line break at the end, so it may be cut short"]
 }
 
-// The warning comes before any mistake, since the cut may be the cause.
-fn load_noting_cut<T: Owned>(
-  file: cli.File,
-  edit warnings: List<Text>,
-  parse: fn(Str) -> T fails BadRow,
-) -> T {
-  load(file, text => {
-    warn(edit warnings, cut_warnings(file, text))
-    parse(text)
-  })
-}
-
 fn heading_warnings(file: cli.File, near_misses: [NearMiss]) -> List<Text> {
   near_misses.map(miss => {
     "{file.path()}: column \"{miss.heading}\" is ignored: did you mean \"{miss.column}\"?"
   })
 }
 
-fn Options.locate(self, origin: Origin) -> Text {
-  file = match origin.file {
-    :deck => @deck
+fn Options.file(self, source: Source) -> cli.File {
+  match source {
     :schedule => @schedule
-    :reagents => @reagents else panic("only a list that was given has rows")
+    :troughs => @troughs
+    :deck => @deck
+    :reagents => @reagents else panic("only a list that was given is read")
+    :roster => @roster else panic("only a roster that was given is read")
   }
+}
 
-  "{file.path()}, line {origin.line}"
+fn Options.locate(self, origin: Origin) -> Text {
+  "{@file(origin.file).path()}, line {origin.line}"
+}
+
+// Reads one of the sheet's files, and gives all the warnings about it. The one for a cut comes
+// before any mistake, since the cut may be the cause.
+fn load<T: Owned>(
+  options: Options,
+  source: Source,
+  edit warnings: List<Text>,
+  parse: fn(CsvFile) -> T fails BadRow,
+) -> T {
+  named = options.file(source)
+  text = read_text(named)
+  warn(edit warnings, cut_warnings(named, text))
+  file = CsvFile.new(source, text) catch bad { fail stop_at(named, bad) }
+  parsed = parse(file) catch bad { fail stop_at(named, bad) }
+  warn(edit warnings, heading_warnings(named, file.near_misses()))
+  parsed
 }
 
 fn make_sheet(options: Options) -> Sheet {
   var warnings = List<Text>()
-  steps = load_noting_cut(options.schedule, edit warnings, inputs.parse_schedule)
-  warn(edit warnings, heading_warnings(options.schedule, steps.near_misses))
-  troughs = load_noting_cut(options.troughs, edit warnings, inputs.parse_troughs)
-  layout = load_noting_cut(options.deck, edit warnings, text => inputs.parse_deck(text, troughs))
-  warn(edit warnings, heading_warnings(options.deck, layout.near_misses))
+  steps = load(options, :schedule, edit warnings, inputs.parse_schedule)
+  troughs = load(options, :troughs, edit warnings, inputs.parse_troughs)
+  layout = load(options, :deck, edit warnings, file => inputs.parse_deck(file, troughs))
   var needs = Needs { overage: options.overage_nl }, mentions = layout.mentions + steps.mentions
-  if options.reagents is some(file) {
-    listed = load_noting_cut(file, edit warnings, text => inputs.parse_reagents(text, troughs))
+  if options.reagents is not none {
+    listed = load(options, :reagents, edit warnings, file => inputs.parse_reagents(file, troughs))
     needs.list = listed.list
     mentions += listed.mentions
   }
@@ -272,7 +293,8 @@ fn print(setup: Sheet) {
 // The sheet is printed first, so that the deck can be set up even if the mail can't be sent.
 fn print_and_mail(options: Options, roster_file: cli.File) {
   mailer = Mailer.from_settings(not options.no_tls) catch e { fail stop(:bad_input, "{e}") }
-  shifts = load(roster_file, roster.parse)
+  text = read_text(roster_file)
+  shifts = roster.parse(CsvFile.new(:roster, text)) catch bad { fail stop_at(roster_file, bad) }
   setup = make_sheet(options)
   print(setup)
 

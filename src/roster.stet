@@ -4,7 +4,7 @@ import smtp
 import time
 import unicode
 import ./cells { Name }
-import ./csv_file { BadRow, each_row }
+import ./csv_file { BadRow, CsvFile }
 
 // A shift includes the moment of its start, but not that of its end.
 pub data Shift { operator: smtp.Mailbox, start: Moment, end: Moment }
@@ -23,14 +23,14 @@ fn has_invisible_char(address: smtp.Address) -> Bool {
   address.as_str().char_list().any(unicode.is_default_ignorable)
 }
 
-pub fn parse(text: Str) -> List<Shift> {
+pub fn parse(file: CsvFile) -> List<Shift> {
   // An address has no character that's hidden from someone who reads the roster.
   claim if succeeds {
     every shift in result { not has_invisible_char(shift.operator.address) }
   }
 
   var shifts = List<Shift>()
-  _ = each_row<ShiftRow>(text, (line, row) => {
+  file.each_row<ShiftRow>((line, row) => {
     invariant every shift in shifts { not has_invisible_char(shift.operator.address) }
 
     address = smtp.Address.parse_international(row.email)

@@ -8,9 +8,11 @@ const rota = """
   Cy,cy@lab.example,2027-01-07T13:30:00Z,2027-01-07T22:00:00Z
   """
 
+fn shifts_in(rows: Str) -> List<Shift> { parse(CsvFile.new(:roster, "{header}{rows}")) }
+
 fn on_shift(rows: Str, at: Str) -> Text {
   now = time.parse(at) else panic("that's a time")
-  current_shift(parse("{header}{rows}"), now)?.operator.name else "nobody"
+  current_shift(shifts_in(rows), now)?.operator.name else "nobody"
 }
 
 test "a shift runs from its start until just before its end" {
@@ -28,7 +30,7 @@ test "at a handover it's the incoming operator who is listed first" {
 }
 
 fn problem_in(row: Str) -> Text {
-  _ = parse("{header}{row}") catch bad { return "{bad.line}: {bad.problem}" }
+  _ = shifts_in(row) catch bad { return "{bad.line}: {bad.problem}" }
   "none"
 }
 
