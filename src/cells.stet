@@ -66,7 +66,3 @@ pub fn spelling_key(name: Str) -> Text {
 
   unicode.name_key(visible)
 }
-
-pub fn spelled_twice(name: Str, first: Str) -> Text {
-  "\"{name}\" looks like \"{first}\": spell them the same, or rename one"
-}

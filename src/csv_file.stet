@@ -2,10 +2,8 @@
 import csv
 import unicode
 import ./cells { looks_blank, spelling_key }
-import ./sources { Source }
-
-// A mistake in an input file, and the line on which its row starts.
-pub data BadRow { line: Int, problem: Text }
+import ./mistakes { Mistake }
+import ./sources { Origin, Source }
 
 // `typed` is a cell as the file has it, with any quotes.
 fn is_blank_cell(typed: Str) -> Bool {
@@ -69,11 +67,11 @@ fn next_row(edit reader: csv.Reader) -> Bool {
 // To a CSV reader, a stray quote mark, such as a ditto mark, starts a cell that runs on to the next
 // one, and the rows in between are lost in it. A real note may have line breaks too, so a row is
 // only refused if two of its lines have enough commas to be rows themselves.
-fn refuse_joined_rows(cells: [Text], line: Int) {
+fn refuse_joined_rows(cells: [Text], origin: Origin) {
   if not cells.any(cell => cell.has('\n')) { return }
   if cells.join(",").lines().count(each => each.count(",") >= cells.size - 1) > 1 {
-    fail BadRow {
-      line,
+    fail Mistake {
+      origin,
       problem: "a quote mark joins this row to a later one: remove it, "
         + "or the line breaks in its cell",
     }
@@ -90,40 +88,49 @@ fn column_name(heading: Str, optional: [Str]) -> Text {
 // A file that's been tidied, and is ready to have its rows read.
 pub type CsvFile { pub readonly source: Source, strict: Text, headings: List<Text> }
 
-fn unreadable(error: csv.ParseError) -> BadRow {
-  BadRow { line: error.line, problem: "{error.kind.message()}" }
+fn unreadable(source: Source, error: csv.ParseError) -> Mistake {
+  Mistake { origin: Origin { file: source, line: error.line }, problem: "{error.kind.message()}" }
 }
 
 pub fn CsvFile.new(source: Source, typed: Str) -> CsvFile {
-  strict = tidied(typed) catch e { fail unreadable(e) }
-  headings = (copy csv.named_reader(strict, ',').names) catch e { fail unreadable(e) }
-  CsvFile { source, strict, headings }
+  {
+    strict = tidied(typed)
+    headings = copy csv.named_reader(strict, ',').names
+    CsvFile { source, strict, headings }
+  } catch e {
+    fail unreadable(source, e)
+  }
 }
 
-// Passes each row to `handle`, with its line. Columns are found by name, and others are ignored.
-pub fn CsvFile.each_row<T: csv.Csv + Owned>(self, handle: fn(Int, take T) fails BadRow)
-    fails BadRow {
+fn CsvFile.at(self, line: Int) -> Origin { Origin { file: @source, line } }
+
+// Passes each row to `handle`, with its place. Columns are found by name, and others are ignored.
+pub fn CsvFile.each_row<T: csv.Csv + Owned>(self, handle: fn(Origin, take T) fails Mistake)
+    fails Mistake {
   optional = @source.optional_columns
   {
     var reader = csv.named_reader(@strict, ',')
-    refuse_joined_rows(reader.names, reader.line)
+    refuse_joined_rows(reader.names, @at(reader.line))
     reader.rename_columns(heading => column_name(heading, optional))
     for column in csv.column_names<T>() {
       if not reader.names.has(column) and not optional.has(column) {
-        fail BadRow { line: reader.line, problem: "there's no column called {column}" }
+        fail Mistake { origin: @at(reader.line), problem: "there's no column called {column}" }
       }
     }
 
     options = csv.RecordOptions { allow_missing: optional, trim_cells: true }
     while next_row(edit reader) {
-      refuse_joined_rows(reader.row, reader.line)
-      handle(reader.line, reader.decode<T>(options))
+      refuse_joined_rows(reader.row, @at(reader.line))
+      handle(@at(reader.line), reader.decode<T>(options))
     }
   } catch e {
     fail match e {
-      BadRow(bad) => bad
-      csv.ParseError(bad) => unreadable(bad)
-      csv.RecordError(bad) => BadRow { line: bad.line, problem: "{bad.column} {bad.message}" }
+      Mistake(mistake) => mistake
+      csv.ParseError(bad) => unreadable(@source, bad)
+      csv.RecordError(bad) => Mistake {
+        origin: @at(bad.line),
+        problem: "{bad.column} {bad.message}",
+      }
     }
   }
 }

@@ -1,16 +1,14 @@
 // Fixes reagents at the positions that the deck and the schedule give them.
-import ./cells { spelled_twice, spelling_key }
+import ./cells { spelling_key }
 import ./deck { Deck, Slot }
+import ./mistakes { Mistake, spelled_twice }
 import ./sources { Origin }
 
 // A row that names a reagent, and may say where it goes.
 pub data Mention { origin: Origin, reagent: Text, position: Text? }
 
-// A row that can't be followed, and the earlier one that it contradicts, if any.
-pub data Mistake { origin: Origin, problem: Text, earlier: Origin? }
-
 fn Mention.contradicts(self, earlier: Origin, take problem: Text) -> Mistake {
-  Mistake { origin: @origin, problem, earlier }
+  Mistake { origin: @origin, problem, earlier: :row(earlier) }
 }
 
 // A reagent and its position, as the deck spells it, with the first row that says so.
@@ -120,7 +118,7 @@ pub fn with_fixes(deck: Deck, mentions: [Mention]) -> Deck {
     typed = mention.position else continue
     position = positions.get(spelling_key(typed)) else {
       problem = "\"{reagent}\" can't be fixed at \"{typed}\": the deck has no such position"
-      fail Mistake { origin: mention.origin, problem, earlier: none }
+      fail Mistake { origin: mention.origin, problem }
     }
 
     fix = Fix { origin: mention.origin, reagent, position }

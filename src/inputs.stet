@@ -2,11 +2,12 @@
 import csv
 import ./cells {
   Name, NameOrBlank, Reagent, ReagentOrBlank, VolumeOrBlank, has_letter_or_digit, looks_blank,
-  name_in, spelled_twice, spelling_key, volume_in,
+  name_in, spelling_key, volume_in,
 }
-import ./csv_file { BadRow, CsvFile }
+import ./csv_file { CsvFile }
 import ./deck { Deck, Slot, Trough }
 import ./fixing { Mention }
+import ./mistakes { Mistake, spelled_twice }
 import ./reagents { Limits, Listing }
 import ./schedule { Aspiration, Channels }
 import ./sources { Origin }
@@ -62,7 +63,7 @@ pub fn parse_schedule(file: CsvFile) -> ScheduleFile {
 
   var schedule = List<Aspiration>(), mentions = List<Mention>(), spellings = Map<Text, Text>()
   var said = Set<(Text, Text)>()
-  file.each_row<AspirationRow>((line, row) => {
+  file.each_row<AspirationRow>((origin, row) => {
     invariant every each in schedule { spellings.get(spelling_key(each.reagent)) == each.reagent }
     invariant every _, name in spellings {
       any mention in mentions { mention.reagent == name }
@@ -75,7 +76,7 @@ pub fn parse_schedule(file: CsvFile) -> ScheduleFile {
     known = spellings.size
     first = spellings.get_or_insert(spelling_key(row.reagent), row.reagent)
     if first != row.reagent {
-      fail BadRow { line, problem: spelled_twice(row.reagent, first) }
+      fail Mistake { origin, problem: spelled_twice(row.reagent, first) }
     }
 
     position = name_in(row.position)
@@ -86,7 +87,6 @@ pub fn parse_schedule(file: CsvFile) -> ScheduleFile {
     }
 
     if is_new {
-      origin = Origin { file: :schedule, line }
       mentions.push(Mention { origin, reagent: row.reagent, position })
     }
 
@@ -103,14 +103,14 @@ pub fn parse_schedule(file: CsvFile) -> ScheduleFile {
 // Returns the trough types by their spelling keys.
 pub fn parse_troughs(file: CsvFile) -> Map<Text, Trough> {
   var troughs = Map<Text, Trough>()
-  file.each_row<TroughRow>((line, row) => {
+  file.each_row<TroughRow>((origin, row) => {
     key = spelling_key(row.trough)
     if troughs.has(key) {
-      fail BadRow { line, problem: "trough \"{row.trough}\" is listed twice" }
+      fail Mistake { origin, problem: "trough \"{row.trough}\" is listed twice" }
     }
 
     if row.dead_volume_nl > row.capacity_nl {
-      fail BadRow { line, problem: "dead_volume_nl is more than capacity_nl" }
+      fail Mistake { origin, problem: "dead_volume_nl is more than capacity_nl" }
     }
 
     troughs[key] = Trough {
@@ -123,9 +123,9 @@ pub fn parse_troughs(file: CsvFile) -> Map<Text, Trough> {
   troughs
 }
 
-fn find_trough(name: Str, troughs: Map<Text, Trough>, line: Int) -> Trough {
+fn find_trough(name: Str, troughs: Map<Text, Trough>, origin: Origin) -> Trough {
   troughs.get(spelling_key(name))
-    else fail BadRow { line, problem: "\"{name}\" isn't one of the trough types" }
+    else fail Mistake { origin, problem: "\"{name}\" isn't one of the trough types" }
 }
 
 // `troughs` is what `parse_troughs` returned.
@@ -136,18 +136,17 @@ pub fn parse_deck(file: CsvFile, troughs: Map<Text, Trough>) -> DeckFile {
   }
 
   var deck = Deck.new(), mentions = List<Mention>(), positions = Set<Text>()
-  file.each_row<SlotRow>((line, row) => {
+  file.each_row<SlotRow>((origin, row) => {
     invariant every slot in deck.slots { positions.has(spelling_key(slot.position)) }
     invariant deck.slots.all_distinct(slot => spelling_key(slot.position))
 
-    trough = find_trough(row.trough, troughs, line)
+    trough = find_trough(row.trough, troughs, origin)
     is_new = positions.add(spelling_key(row.position))
     if not (is_new and deck.add(Slot { position: row.position, trough })) {
-      fail BadRow { line, problem: "position \"{row.position}\" is listed twice" }
+      fail Mistake { origin, problem: "position \"{row.position}\" is listed twice" }
     }
 
     if name_in(row.reagent) is some(reagent) {
-      origin = Origin { file: :deck, line }
       mentions.push(Mention { origin, reagent, position: row.position })
     }
   })
@@ -156,15 +155,15 @@ pub fn parse_deck(file: CsvFile, troughs: Map<Text, Trough>) -> DeckFile {
 }
 
 // Returns the types that a cell names, as the troughs file spells them, or none if it's blank.
-fn types_in(cell: Str, troughs: Map<Text, Trough>, line: Int) -> Set<Text>? {
+fn types_in(cell: Str, troughs: Map<Text, Trough>, origin: Origin) -> Set<Text>? {
   if looks_blank(cell) { return none }
   var types = Set<Text>()
   for name in cell.split(';') {
     if looks_blank(name) {
-      fail BadRow { line, problem: "troughs has an empty type in \"{cell}\"" }
+      fail Mistake { origin, problem: "troughs has an empty type in \"{cell}\"" }
     }
 
-    _ = types.add(find_trough(name.trim(), troughs, line).name)
+    _ = types.add(find_trough(name.trim(), troughs, origin).name)
   }
 
   types
@@ -180,7 +179,7 @@ pub fn parse_reagents(file: CsvFile, troughs: Map<Text, Trough>) -> ReagentsFile
   }
 
   var list = Map<Text, Listing>(), mentions = List<Mention>()
-  file.each_row<ListingRow>((line, row) => {
+  file.each_row<ListingRow>((origin, row) => {
     invariant every reagent, _ in list {
       any mention in mentions { mention.reagent == reagent }
     }
@@ -188,17 +187,16 @@ pub fn parse_reagents(file: CsvFile, troughs: Map<Text, Trough>) -> ReagentsFile
     if list.has(row.reagent) {
       first = mentions.first_where(each => each.reagent == row.reagent)
         else panic("each listing has a mention")
-      problem = "\"{row.reagent}\" is listed twice (see line {first.origin.line})"
-      fail BadRow { line, problem }
+      problem = "\"{row.reagent}\" is listed twice"
+      fail Mistake { origin, problem, earlier: :line(first.origin.line) }
     }
 
     limits = Limits {
-      troughs: types_in(row.troughs, troughs, line),
+      troughs: types_in(row.troughs, troughs, origin),
       stock: volume_in(row.stock_nl),
     }
 
     list[row.reagent] = Listing { overage: volume_in(row.overage_nl), limits }
-    origin = Origin { file: :reagents, line }
     mentions.push(Mention { origin, reagent: row.reagent, position: none })
   })
 

@@ -12,14 +12,20 @@ fn read_reagents(text: Str, troughs: Map<Text, Trough>) -> ReagentsFile {
   parse_reagents(CsvFile.new(:reagents, text), troughs)
 }
 
-fn problem_in(parse: fn() fails BadRow) -> Text {
-  parse() catch bad { return "{bad.line}: {bad.problem}" }
+// The mistake's message from its line's number on, as in "2: channels must be 1 or more".
+fn problem_in(parse: fn() fails Mistake) -> Text {
+  parse() catch mistake {
+    return mistake.message(_ => "file").trim_prefix("file, line ")
+  }
+
   "none"
 }
 
-fn schedule_problem(rows: Str) -> Text {
-  problem_in(() => { _ = read_schedule("{schedule_header}{rows}") })
+fn schedule_file_problem(text: Str) -> Text {
+  problem_in(() => { _ = read_schedule(text) })
 }
+
+fn schedule_problem(rows: Str) -> Text { schedule_file_problem("{schedule_header}{rows}") }
 
 fn aspirations_in(text: Str) -> List<Aspiration> { read_schedule(text).aspirations }
 
@@ -31,9 +37,11 @@ fn deck_with(rows: Str) -> Deck {
   read_deck("position,trough\n{rows}", read_troughs("{troughs_header}Deep,900,50\n")).deck
 }
 
-fn deck_problem(rows: Str) -> Text {
-  problem_in(() => { _ = deck_with(rows) })
+fn deck_file_problem(text: Str) -> Text {
+  problem_in(() => { _ = said_by_deck(text) })
 }
+
+fn deck_problem(rows: Str) -> Text { deck_file_problem("position,trough\n{rows}") }
 
 test "a schedule is read as a spreadsheet saves it" {
   text = "\u{feff}Step,Channels, Reagent ,volume_per_channel_nl\r\n"
@@ -59,10 +67,8 @@ test "a blank row is ignored, wherever it is and however many cells it has" {
 
   // It still counts as a line.
   expect schedule_problem("{blank}a,1,0") == "3: channels must be 1 or more"
-  expect read_schedule("{blank}reagent,channels\n") fails BadRow {
-    line: 2,
-    problem: "there's no column called volume_per_channel_nl",
-  }
+  expect schedule_file_problem("{blank}reagent,channels\n")
+    == "2: there's no column called volume_per_channel_nl"
 }
 
 test "a row of empty cells in quotes is blank too" {
@@ -73,7 +79,7 @@ test "a row of empty cells in quotes is blank too" {
 
 test "a blank row with a line break in quotes has to follow the header, and match its length" {
   expect schedule_problem("\"\n\"\n").starts_with("2: ")
-  expect read_schedule(",\"\n\",\n{schedule_header}") fails BadRow { line: 1, .. }
+  expect schedule_file_problem(",\"\n\",\n{schedule_header}").starts_with("1: ")
 }
 
 test "a row of empty cells in quotes isn't taken for the header, or refused for its length" {
@@ -104,7 +110,7 @@ test "a blank row changes nothing but the lines' numbers, however it's written" 
   blank = cells.map(cell => cell.typed()).join(",") + each("\n", "\r\n")
   text = "{blank}{schedule_header}{blank}a,5,8\n{blank}"
   expect aspirations_in(text) == [Aspiration { reagent: "a", volume_per_channel: 5, channels: 8 }]
-  expect read_schedule("{text}a,5,0") fails BadRow { line: 6, .. }
+  expect schedule_file_problem("{text}a,5,0").starts_with("6: ")
 }
 
 test "a row with anything in it is never taken for a blank one" {
@@ -113,21 +119,17 @@ test "a row with anything in it is never taken for a blank one" {
 }
 
 test "two columns can't have the same name" {
-  expect read_schedule("reagent,volume_per_channel_nl,channels,Channels\na,5,1,96\n") fails BadRow {
-    line: 1,
-    problem: "two columns have the same name",
-  }
+  expect schedule_file_problem("reagent,volume_per_channel_nl,channels,Channels\na,5,1,96\n")
+    == "1: two columns have the same name"
 }
 
 test "blank headings hide no repeated one, and move no line's number" {
   blanks = each(" , ,", "\"\n\",\"\n\",", "\u{ad},\" \r\n\",")
-  expect read_schedule("\n{blanks}note,note,{schedule_header}") fails BadRow {
-    line: 2,
-    problem: "two columns have the same name",
-  }
+  expect schedule_file_problem("\n{blanks}note,note,{schedule_header}")
+    == "2: two columns have the same name"
 
   header = "\n{blanks}\"a \"\"long\"\",\nnote\",{schedule_header}"
-  expect problem_in(() => { _ = read_schedule("{header},,,a,5,8\n,,,a,5,0\n") })
+  expect schedule_file_problem("{header},,,a,5,8\n,,,a,5,0\n")
     == "{header.count("\n") + 2}: channels must be 1 or more"
 }
 
@@ -182,14 +184,9 @@ test "whatever the notes say, a schedule is read whole or refused" (notes: Notes
 }
 
 test "a stray quote mark can't hide a row in the header, or in the deck" {
-  expect read_schedule(
-    "reagent,volume_per_channel_nl,channels,\"note\na,5,8,tip 2\"\n"
-  ) fails BadRow { line: 1, .. }
-  troughs = read_troughs("{troughs_header}Deep,900,50\n")
-  expect read_deck("position,trough,note\nA1,Deep,\"\nA2,Deep,\"\n", troughs) fails BadRow {
-    line: 2,
-    ..,
-  }
+  expect schedule_file_problem("reagent,volume_per_channel_nl,channels,\"note\na,5,8,tip 2\"\n")
+    .starts_with("1: ")
+  expect deck_file_problem("position,trough,note\nA1,Deep,\"\nA2,Deep,\"\n").starts_with("2: ")
 }
 
 test "a trough is read as it was written, whatever its size" (a: Nanolitres, b: Nanolitres) {
@@ -251,9 +248,8 @@ test "in every file, a reagent's name is taken just if it has a letter or a digi
 
   expect schedule_problem("{cell},1,1\n") == problem
   expect list_problem("{cell},1,,\n") == problem
-  expect problem_in(() => {
-    _ = said_by_deck("position,trough,reagent\nA1,Deep,{cell}\n")
-  }) == if is_blank { "none" } else { problem }
+  expect deck_file_problem("position,trough,reagent\nA1,Deep,{cell}\n")
+    == if is_blank { "none" } else { problem }
 }
 
 test "a position or a trough type needs no letter or digit" {
@@ -297,11 +293,10 @@ test "names that a person can tell apart are different reagents" {
 }
 
 test "a file with no header, a missing column or a broken row is refused" {
-  expect read_schedule("") fails BadRow { line: 1, problem: "there's no column called reagent" }
-  expect read_schedule("reagent,volume_per_channel_nl\n") fails BadRow {
-    line: 1,
-    problem: "there's no column called channels",
-  }
+  expect schedule_file_problem("") == "1: there's no column called reagent"
+
+  expect schedule_file_problem("reagent,volume_per_channel_nl\n")
+    == "1: there's no column called channels"
 
   expect schedule_problem(each("a,1,000,8", "a,1", "\"a,1,1")).starts_with("2: ")
 }
@@ -345,17 +340,13 @@ test "a column that fixes reagents is found however its heading is spelled" {
   expect said_by_deck("{before}Reagent{after},position,trough\nBeads,A1,Deep") == ["2: Beads at A1"]
   text = "{before}POSITION{after},{schedule_header}A1,Beads,1,1"
   expect said(read_schedule(text).mentions) == ["2: Beads at A1"]
-  expect said_by_deck("reagent,{before}Reagent{after},position,trough\n") fails BadRow {
-    line: 1,
-    problem: "two columns have the same name",
-  }
+  expect deck_file_problem("reagent,{before}Reagent{after},position,trough\n")
+    == "1: two columns have the same name"
 }
 
 test "a cell that fixes a reagent can't hold a control character" {
-  expect said_by_deck("position,trough,reagent\nA1,Deep,a\u{1b}[2J") fails BadRow {
-    line: 2,
-    problem: "reagent must be blank or a name, with no control characters",
-  }
+  expect deck_file_problem("position,trough,reagent\nA1,Deep,a\u{1b}[2J")
+    == "2: reagent must be blank or a name, with no control characters"
 }
 
 test "whatever its character, a cell is blank just if it has no spelling to compare" {

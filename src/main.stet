@@ -4,10 +4,11 @@ import io
 import printf
 import system
 import ./cells { has_letter_or_digit }
-import ./csv_file { BadRow, CsvFile, NearMiss }
+import ./csv_file { CsvFile, NearMiss }
 import ./delivery { Mailer }
 import ./fixing
 import ./inputs
+import ./mistakes { Mistake }
 import ./plan { PourStep }
 import ./reagents { Needs }
 import ./roster
@@ -196,14 +197,6 @@ fn warn(edit warnings: List<Text>, more: [Text]) {
   }
 }
 
-fn read_text(named: cli.File) -> Text {
-  io.read_text(named.path()) catch e { fail stop(:bad_input, "{e.unquoted()}") }
-}
-
-fn stop_at(named: cli.File, bad: BadRow) -> Stop {
-  stop(:bad_input, "{named.path()}, line {bad.line}: {bad.problem}")
-}
-
 // A last cell that's cut short may still be a number or a name, and this is the only sign of it.
 fn cut_warnings(file: cli.File, text: Str) -> List<Text> {
   if text.ends_with("\n") { return [] }
@@ -222,12 +215,16 @@ fn Options.file(self, source: Source) -> cli.File {
     :troughs => @troughs
     :deck => @deck
     :reagents => @reagents else panic("only a list that was given is read")
-    :roster => @roster else panic("only a roster that was given is read")
+    :roster => @roster else panic("Options has a roster unless it's --no-mail")
   }
 }
 
-fn Options.locate(self, origin: Origin) -> Text {
-  "{@file(origin.file).path()}, line {origin.line}"
+fn Options.name_of(self, source: Source) -> Text { "{@file(source).path()}" }
+
+fn Options.locate(self, origin: Origin) -> Text { origin.describe(source => @name_of(source)) }
+
+fn read_text(options: Options, source: Source) -> Text {
+  io.read_text(options.file(source).path()) catch e { fail stop(:bad_input, "{e.unquoted()}") }
 }
 
 // Reads one of the sheet's files, and gives all the warnings about it. The one for a cut comes
@@ -236,13 +233,13 @@ fn load<T: Owned>(
   options: Options,
   source: Source,
   edit warnings: List<Text>,
-  parse: fn(CsvFile) -> T fails BadRow,
+  parse: fn(CsvFile) -> T fails Mistake,
 ) -> T {
   named = options.file(source)
-  text = read_text(named)
+  text = read_text(options, source)
   warn(edit warnings, cut_warnings(named, text))
-  file = CsvFile.new(source, text) catch bad { fail stop_at(named, bad) }
-  parsed = parse(file) catch bad { fail stop_at(named, bad) }
+  file = CsvFile.new(source, text)
+  parsed = parse(file)
   warn(edit warnings, heading_warnings(named, file.near_misses()))
   parsed
 }
@@ -259,11 +256,7 @@ fn make_sheet(options: Options) -> Sheet {
     mentions += listed.mentions
   }
 
-  deck = fixing.with_fixes(layout.deck, mentions) catch mistake {
-    var reason = "{options.locate(mistake.origin)}: {mistake.problem}"
-    if mistake.earlier is some(earlier) { reason += " (see {options.locate(earlier)})" }
-    fail stop(:bad_input, reason)
-  }
+  deck = fixing.with_fixes(layout.deck, mentions)
 
   // These come before any refusal, since such a slip may be what took the room.
   warn(edit warnings, fixing.unused(layout.mentions, steps.mentions).map(fix => {
@@ -291,10 +284,9 @@ fn print(setup: Sheet) {
 }
 
 // The sheet is printed first, so that the deck can be set up even if the mail can't be sent.
-fn print_and_mail(options: Options, roster_file: cli.File) {
+fn print_and_mail(options: Options) {
   mailer = Mailer.from_settings(not options.no_tls) catch e { fail stop(:bad_input, "{e}") }
-  text = read_text(roster_file)
-  shifts = roster.parse(CsvFile.new(:roster, text)) catch bad { fail stop_at(roster_file, bad) }
+  shifts = roster.parse(CsvFile.new(:roster, read_text(options, :roster)))
   setup = make_sheet(options)
   print(setup)
 
@@ -313,8 +305,11 @@ fn print_and_mail(options: Options, roster_file: cli.File) {
 }
 
 fn run(options: Options) {
-  if options.no_mail { return print(make_sheet(options)) }
-  print_and_mail(options, options.roster else panic("Options has a roster unless it's --no-mail"))
+  {
+    if options.no_mail { print(make_sheet(options)) } else { print_and_mail(options) }
+  } catch Mistake(mistake) {
+    fail stop(:bad_input, mistake.message(source => options.name_of(source)))
+  }
 }
 
 // Writes a line to standard error, with any control characters escaped.

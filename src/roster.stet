@@ -4,16 +4,18 @@ import smtp
 import time
 import unicode
 import ./cells { Name }
-import ./csv_file { BadRow, CsvFile }
+import ./csv_file { CsvFile }
+import ./mistakes { Mistake }
+import ./sources { Origin }
 
 // A shift includes the moment of its start, but not that of its end.
 pub data Shift { operator: smtp.Mailbox, start: Moment, end: Moment }
 
 data ShiftRow is csv.Csv { operator: Name, email: Text, start: Text, end: Text }
 
-fn parse_time(text: Str, column: Str, line: Int) -> Moment {
-  time.parse(text) else fail BadRow {
-    line,
+fn parse_time(text: Str, column: Str, origin: Origin) -> Moment {
+  time.parse(text) else fail Mistake {
+    origin,
     problem: "{column} must be a time with its offset, such as 2027-01-07T06:00:00+01:00",
   }
 }
@@ -30,18 +32,18 @@ pub fn parse(file: CsvFile) -> List<Shift> {
   }
 
   var shifts = List<Shift>()
-  file.each_row<ShiftRow>((line, row) => {
+  file.each_row<ShiftRow>((origin, row) => {
     invariant every shift in shifts { not has_invisible_char(shift.operator.address) }
 
     address = smtp.Address.parse_international(row.email)
-      else fail BadRow { line, problem: "email must be one address, such as ann@example.com" }
+      else fail Mistake { origin, problem: "email must be one address, such as ann@example.com" }
     if has_invisible_char(address) {
-      fail BadRow { line, problem: "email has an invisible character: type it again" }
+      fail Mistake { origin, problem: "email has an invisible character: type it again" }
     }
 
-    start = parse_time(row.start, "start", line)
-    end = parse_time(row.end, "end", line)
-    if end <= start { fail BadRow { line, problem: "end must be after start" } }
+    start = parse_time(row.start, "start", origin)
+    end = parse_time(row.end, "end", origin)
+    if end <= start { fail Mistake { origin, problem: "end must be after start" } }
     shifts.push(Shift { operator: smtp.Mailbox { name: row.operator, address }, start, end })
   })
 

@@ -30,7 +30,7 @@ test "at a handover it's the incoming operator who is listed first" {
 }
 
 fn problem_in(row: Str) -> Text {
-  _ = shifts_in(row) catch bad { return "{bad.line}: {bad.problem}" }
+  _ = shifts_in(row) catch bad { return "{bad.origin.line}: {bad.problem}" }
   "none"
 }
 

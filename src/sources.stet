@@ -11,3 +11,7 @@ pub table Source | optional_columns: [Str] = [] {
 
 // Where a row starts.
 pub data Origin { file: Source, line: Int }
+
+pub fn Origin.describe(self, name_of: fn(Source) -> Text) -> Text {
+  "{name_of(@file)}, line {@line}"
+}
