@@ -137,13 +137,3 @@ pub fn with_fixes(deck: Deck, mentions: [Mention]) -> Deck {
 
   deck.with_fixed(position => by_position.get(position)?.reagent)
 }
-
-// The deck's rows that fix a reagent which the schedule doesn't use. Each may be a typing slip.
-pub fn unused(in_deck: [Mention], in_schedule: [Mention]) -> List<Fix> {
-  var used = Set<Text>()
-  for mention in in_schedule { _ = used.add(mention.reagent) }
-  in_deck.filter_map(mention => {
-    if used.has(mention.reagent) { return none }
-    Fix { origin: mention.origin, reagent: mention.reagent, position: try mention.position }
-  })
-}

@@ -39,6 +39,16 @@ pub data DeckFile { deck: Deck, mentions: List<Mention> }
 // `mentions` has each row. Their spellings haven't been compared yet.
 pub data ReagentsFile { list: Map<Text, Listing>, mentions: List<Mention> }
 
+// The files that a sheet is made from, before they've been checked against each other.
+pub data Files { schedule: ScheduleFile, deck: DeckFile, reagents: ReagentsFile? }
+
+// Where two of these clash, the later one is reported as the mistake.
+pub fn Files.mentions(self) -> List<Mention> {
+  var mentions = @deck.mentions + @schedule.mentions
+  if @reagents is some(listed) { mentions += listed.mentions }
+  mentions
+}
+
 // Two spellings of a name are refused. As two reagents they might put one liquid at two positions,
 // and as one they might mix up "1 mM" with "1 MM".
 pub fn parse_schedule(file: CsvFile) -> ScheduleFile {

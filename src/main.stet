@@ -4,16 +4,19 @@ import io
 import printf
 import system
 import ./cells { has_letter_or_digit }
-import ./csv_file { CsvFile, NearMiss }
+import ./csv_file { CsvFile }
+import ./deck { Deck }
 import ./delivery { Mailer }
 import ./fixing
-import ./inputs
+import ./inputs { Files }
 import ./mistakes { Mistake }
 import ./plan { PourStep }
 import ./reagents { Needs }
 import ./roster
+import ./schedule { Aspiration }
 import ./sheet { Sheet }
-import ./sources { Origin, Source }
+import ./slips { Slip }
+import ./sources { Source }
 import ./units { Nanolitres }
 
 // Nothing is printed or mailed for a schedule that was refused.
@@ -171,6 +174,18 @@ data Options {
 
 Options is cli.Cli { schedule as "SCHEDULE" }
 
+fn Options.file(self, source: Source) -> cli.File {
+  match source {
+    :schedule => @schedule
+    :troughs => @troughs
+    :deck => @deck
+    :reagents => @reagents else panic("only a list that was given is read")
+    :roster => @roster else panic("Options has a roster unless it's --no-mail")
+  }
+}
+
+fn Options.name_of(self, source: Source) -> Text { "{@file(source).path()}" }
+
 table Outcome | exit_code: u8 {
   refused     | 1
   bad_input   | 2
@@ -187,41 +202,15 @@ spec fn has_all_that_was_said(warnings: [Text]) -> Bool {
   every say(message) returned _ { warnings.has(message) }
 }
 
-// Says them at once, in case the run is refused, and keeps them for the sheet.
-fn warn(edit warnings: List<Text>, more: [Text]) {
-  for warning in more {
+// Says each warning at once, in case the run stops, and keeps it for the sheet.
+fn warn(options: Options, edit warnings: List<Text>, found: [Slip]) {
+  for warning in found.map(slip => slip.warning(source => options.name_of(source))) {
     invariant has_all_that_was_said(warnings)
 
     say(warning)
     warnings.push(warning)
   }
 }
-
-// A last cell that's cut short may still be a number or a name, and this is the only sign of it.
-fn cut_warnings(file: cli.File, text: Str) -> List<Text> {
-  if text.ends_with("\n") { return [] }
-  ["{file.path()}: there's no line break at the end, so it may be cut short"]
-}
-
-fn heading_warnings(file: cli.File, near_misses: [NearMiss]) -> List<Text> {
-  near_misses.map(miss => {
-    "{file.path()}: column \"{miss.heading}\" is ignored: did you mean \"{miss.column}\"?"
-  })
-}
-
-fn Options.file(self, source: Source) -> cli.File {
-  match source {
-    :schedule => @schedule
-    :troughs => @troughs
-    :deck => @deck
-    :reagents => @reagents else panic("only a list that was given is read")
-    :roster => @roster else panic("Options has a roster unless it's --no-mail")
-  }
-}
-
-fn Options.name_of(self, source: Source) -> Text { "{@file(source).path()}" }
-
-fn Options.locate(self, origin: Origin) -> Text { origin.describe(source => @name_of(source)) }
 
 fn read_text(options: Options, source: Source) -> Text {
   io.read_text(options.file(source).path()) catch e { fail stop(:bad_input, "{e.unquoted()}") }
@@ -235,46 +224,47 @@ fn load<T: Owned>(
   edit warnings: List<Text>,
   parse: fn(CsvFile) -> T fails Mistake,
 ) -> T {
-  named = options.file(source)
   text = read_text(options, source)
-  warn(edit warnings, cut_warnings(named, text))
+  warn(options, edit warnings, slips.in_ending(source, text))
   file = CsvFile.new(source, text)
   parsed = parse(file)
-  warn(edit warnings, heading_warnings(named, file.near_misses()))
+  warn(options, edit warnings, slips.in_headings(file))
   parsed
+}
+
+fn load_files(options: Options, edit warnings: List<Text>) -> Files {
+  schedule = load(options, :schedule, edit warnings, inputs.parse_schedule)
+  troughs = load(options, :troughs, edit warnings, inputs.parse_troughs)
+  deck = load(options, :deck, edit warnings, file => inputs.parse_deck(file, troughs))
+  if options.reagents is none { return Files { schedule, deck, reagents: none } }
+  reagents = load(options, :reagents, edit warnings, file => inputs.parse_reagents(file, troughs))
+  Files { schedule, deck, reagents }
+}
+
+// What's to be planned, from files that agree with each other.
+data Job { aspirations: List<Aspiration>, deck: Deck, needs: Needs }
+
+// Every warning is given here, and so before any refusal, since a slip may be what took the room.
+fn load_job(options: Options, edit warnings: List<Text>) -> Job {
+  files = load_files(options, edit warnings)
+  deck = fixing.with_fixes(files.deck.deck, files.mentions())
+  warn(options, edit warnings, slips.across(files))
+
+  var needs = Needs { overage: options.overage_nl }
+  if take files.reagents is some(listed) { needs.list = listed.list }
+  Job { aspirations: files.schedule.aspirations, deck, needs }
 }
 
 fn make_sheet(options: Options) -> Sheet {
   var warnings = List<Text>()
-  steps = load(options, :schedule, edit warnings, inputs.parse_schedule)
-  troughs = load(options, :troughs, edit warnings, inputs.parse_troughs)
-  layout = load(options, :deck, edit warnings, file => inputs.parse_deck(file, troughs))
-  var needs = Needs { overage: options.overage_nl }, mentions = layout.mentions + steps.mentions
-  if options.reagents is not none {
-    listed = load(options, :reagents, edit warnings, file => inputs.parse_reagents(file, troughs))
-    needs.list = listed.list
-    mentions += listed.mentions
+  job = load_job(options, edit warnings)
+  exact = plan.set_up(job.aspirations, job.deck, job.needs) catch refusal {
+    fail Stop { outcome: :refused, reasons: sheet.why_refused(refusal, job.deck) }
   }
 
-  deck = fixing.with_fixes(layout.deck, mentions)
-
-  // These come before any refusal, since such a slip may be what took the room.
-  warn(edit warnings, fixing.unused(layout.mentions, steps.mentions).map(fix => {
-    place = options.locate(fix.origin)
-    "{place}: \"{fix.reagent}\" is fixed at {fix.position}, but the schedule doesn't use it"
-  }))
-
-  warn(edit warnings, needs.unlisted(steps.mentions).map(mention => {
-    "{options.locate(mention.origin)}: \"{mention.reagent}\" isn't in the reagent list"
-  }))
-
-  stations = plan.set_up(steps.aspirations, deck, needs) catch refusal {
-    fail Stop { outcome: :refused, reasons: sheet.why_refused(refusal, deck) }
-  }
-
-  rounded = plan.round_fills(stations, needs, options.pour_step_nl)
+  rounded = plan.round_fills(exact, job.needs, options.pour_step_nl)
   prove has_all_that_was_said(warnings)  // And Sheet.new gives each of them a line.
-  Sheet.new(printf.replace_control_chars("{options.schedule.path()}"), rounded, needs, warnings)
+  Sheet.new(printf.replace_control_chars(options.name_of(:schedule)), rounded, job.needs, warnings)
 }
 
 fn print(setup: Sheet) {

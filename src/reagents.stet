@@ -1,6 +1,5 @@
 // What each reagent needs, by the lab's standing list.
 import ./deck { Trough }
-import ./fixing { Mention }
 import ./units { Nanolitres }
 
 // What keeps a reagent out of a trough that's large enough. A field that's none says nothing.
@@ -49,11 +48,4 @@ pub spec fn Needs.permits(self, reagent: Str, trough: Trough, fill: Int) -> Bool
     (if listing.limits.troughs is some(types) { types.has(trough.name) })
       and if listing.limits.stock is some(stock) { fill <= stock }
   }
-}
-
-// The schedule's first mention of each reagent that the list leaves out. Each may be a typing slip.
-pub fn Needs.unlisted(self, in_schedule: [Mention]) -> List<Mention> {
-  list = @list else return []
-  var named = Set<Text>()
-  in_schedule.filter(mention => not list.has(mention.reagent) and named.add(mention.reagent))
 }
