@@ -12,6 +12,7 @@ import ./inputs { Files }
 import ./mistakes { Mistake }
 import ./plan { PourStep }
 import ./reagents { Needs }
+import ./refusals
 import ./roster
 import ./schedule { Aspiration }
 import ./sheet { Sheet }
@@ -259,7 +260,7 @@ fn make_sheet(options: Options) -> Sheet {
   var warnings = List<Text>()
   job = load_job(options, edit warnings)
   exact = plan.set_up(job.aspirations, job.deck, job.needs) catch refusal {
-    fail Stop { outcome: :refused, reasons: sheet.why_refused(refusal, job.deck) }
+    fail Stop { outcome: :refused, reasons: refusals.why_refused(refusal, job.deck) }
   }
 
   rounded = plan.round_fills(exact, job.needs, options.pour_step_nl)
