@@ -1,8 +1,8 @@
 // Proofs that follow a run from its inputs, through the plan and the rounding, to the sheet's rows.
 // Nothing here runs. The claims in main.stet show that the command makes these same calls.
 import ./cells { spelling_key }
+import ./cross_check { Mention, check_files_and_fix_positions }
 import ./deck { Deck }
-import ./fixing { Mention, with_fixes }
 import ./plan { PourStep, round_fills, set_up, to_pour }
 import ./reagents { Needs }
 import ./schedule { Aspiration, drawn }
@@ -58,7 +58,7 @@ pub proof fn keeps_to_the_files(
 ) {
   require bare.slots.all_distinct(slot => spelling_key(slot.position)), mentions.has(said)
   claim if said.position is some(position)
-      and with_fixes(bare, mentions) returns deck
+      and check_files_and_fix_positions(bare, mentions) returns deck
       and set_up(schedule, deck, needs) returns exact
       and round_fills(exact, needs, pour_step) returns stations {
     every row in pour_rows(stations, needs) {
@@ -68,7 +68,7 @@ pub proof fn keeps_to_the_files(
 
   // The deck has the reagent fixed at that position alone, and the plan keeps to the deck.
   if said.position is not none
-      and with_fixes(bare, mentions) returns deck
+      and check_files_and_fix_positions(bare, mentions) returns deck
       and set_up(schedule, deck, needs) returns exact
       and round_fills(exact, needs, pour_step) returns stations {
     prove any slot in deck.slots { said.points_to(slot) }

@@ -4,9 +4,9 @@ import ./cells {
   Name, NameOrBlank, Reagent, ReagentOrBlank, VolumeOrBlank, has_letter_or_digit, looks_blank,
   name_in, spelling_key, volume_in,
 }
+import ./cross_check { Mention }
 import ./csv_file { CsvFile }
 import ./deck { Deck, Slot, Trough }
-import ./fixing { Mention }
 import ./mistakes { Mistake, spelled_twice }
 import ./reagents { Limits, Listing }
 import ./schedule { Aspiration, Channels }
@@ -50,7 +50,9 @@ pub fn Files.mentions(self) -> List<Mention> {
 }
 
 // Two spellings of a name are refused. As two reagents they might put one liquid at two positions,
-// and as one they might mix up "1 mM" with "1 MM".
+// and as one they might mix up "1 mM" with "1 MM". cross_check.stet would refuse them too, but only
+// once every file has been read. Here they're reported in the order of the rows, like the
+// schedule's other mistakes, and before any mistake in a later file.
 pub fn parse_schedule(file: CsvFile) -> ScheduleFile {
   claim if succeeds {
     every a in result.aspirations {
@@ -72,31 +74,29 @@ pub fn parse_schedule(file: CsvFile) -> ScheduleFile {
   }
 
   var schedule = List<Aspiration>(), mentions = List<Mention>(), spellings = Map<Text, Text>()
-  var said = Set<(Text, Text)>()
+  var positions_given = Set<(Text, Text)>()
   file.each_row<AspirationRow>((origin, row) => {
     invariant every each in schedule { spellings.get(spelling_key(each.reagent)) == each.reagent }
     invariant every _, name in spellings {
       any mention in mentions { mention.reagent == name }
     }
 
-    invariant every pair in said {
+    invariant every pair in positions_given {
       any mention in mentions { mention.reagent == pair.0 }
     }
 
-    known = spellings.size
-    first = spellings.get_or_insert(spelling_key(row.reagent), row.reagent)
-    if first != row.reagent {
+    key = spelling_key(row.reagent)
+    spelling = spellings.get(key)
+    if spelling is some(first) and first != row.reagent {
       fail Mistake { origin, problem: spelled_twice(row.reagent, first) }
     }
 
-    position = name_in(row.position)
-    is_new = if position is some(typed) {
-      said.add((row.reagent, typed))
-    } else {
-      spellings.size > known
-    }
+    is_first_use = spelling is none
+    if is_first_use { spellings[key] = row.reagent }
 
-    if is_new {
+    position = name_in(row.position)
+    is_new_position = position is some(typed) and positions_given.add((row.reagent, typed))
+    if is_first_use or is_new_position {
       mentions.push(Mention { origin, reagent: row.reagent, position })
     }
 
@@ -140,7 +140,7 @@ fn find_trough(name: Str, troughs: Map<Text, Trough>, origin: Origin) -> Trough 
 
 // `troughs` is what `parse_troughs` returned.
 pub fn parse_deck(file: CsvFile, troughs: Map<Text, Trough>) -> DeckFile {
-  // Nor is one position there twice, under two spellings.
+  // No position is there twice, even under two spellings.
   claim if succeeds {
     result.deck.slots.all_distinct(slot => spelling_key(slot.position))
   }

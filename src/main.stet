@@ -4,10 +4,10 @@ import io
 import printf
 import system
 import ./cells { has_letter_or_digit }
+import ./cross_check
 import ./csv_file { CsvFile }
 import ./deck { Deck }
 import ./delivery { Mailer }
-import ./fixing
 import ./inputs { Files }
 import ./mistakes { Mistake }
 import ./plan { PourStep }
@@ -61,7 +61,7 @@ claim before inputs.parse_reagents(file, troughs) {
     }
 }
 
-claim before fixing.with_fixes(deck, mentions) {
+claim before cross_check.check_files_and_fix_positions(deck, mentions) {
   any inputs.parse_deck(_, _) returned layout {
     any inputs.parse_schedule(_) returned steps {
       deck == layout.deck and any cli.read<Options>(_, _, _, _, _) returned options {
@@ -79,7 +79,7 @@ claim before fixing.with_fixes(deck, mentions) {
 
 claim before plan.set_up(aspirations, deck, needs) {
   (any inputs.parse_schedule(_) returned steps { aspirations == steps.aspirations })
-    and fixing.with_fixes returned deck
+    and cross_check.check_files_and_fix_positions returned deck
     and any cli.read<Options>(_, _, _, _, _) returned options {
       needs.overage == options.overage_nl
     }
@@ -248,7 +248,7 @@ data Job { aspirations: List<Aspiration>, deck: Deck, needs: Needs }
 // Every warning is given here, and so before any refusal, since a slip may be what took the room.
 fn load_job(options: Options, edit warnings: List<Text>) -> Job {
   files = load_files(options, edit warnings)
-  deck = fixing.with_fixes(files.deck.deck, files.mentions())
+  deck = cross_check.check_files_and_fix_positions(files.deck.deck, files.mentions())
   warn(options, edit warnings, slips.across(files))
 
   var needs = Needs { overage: options.overage_nl }

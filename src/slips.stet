@@ -1,6 +1,6 @@
 // Slips that may or may not be mistakes, and the warning that each gets.
+import ./cross_check { Fix, Mention }
 import ./csv_file { CsvFile, NearMiss }
-import ./fixing { Fix, Mention }
 import ./inputs { Files }
 import ./reagents { Listing }
 import ./sources { Source }

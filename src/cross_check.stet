@@ -1,4 +1,5 @@
-// Fixes reagents at the positions that the deck and the schedule give them.
+// Checks the deck, the schedule and the reagent list against each other, and fixes reagents at the
+// positions that the first two give them.
 import ./cells { spelling_key }
 import ./deck { Deck, Slot }
 import ./mistakes { Mistake, spelled_twice }
@@ -45,8 +46,10 @@ spec fn was_said(
   }
 }
 
-// Returns the deck with each reagent fixed wherever a mention puts it.
-pub fn with_fixes(deck: Deck, mentions: [Mention]) -> Deck {
+// Returns the deck with each reagent fixed wherever a mention puts it. A mention with no position,
+// such as any row of the reagent list, only has its spelling checked. Two spellings within the
+// schedule have been refused by now, but this is the only check of the other two files' spellings.
+pub fn check_files_and_fix_positions(deck: Deck, mentions: [Mention]) -> Deck {
   proved require deck.slots.all_distinct(slot => spelling_key(slot.position))
 
   // Every mistake is refused, and nothing else is.
