@@ -15,11 +15,11 @@ pub proof fn gives_every_reagent(
   deck: Deck,
   needs: Needs,
   pour_step: PourStep,
-  step: Size,
+  index: Size,
 ) {
-  require step < schedule.size
+  require index < schedule.size
 
-  spec reagent = schedule[step].reagent
+  spec reagent = schedule[index].reagent
   claim if set_up(schedule, deck, needs) returns exact
       and round_fills(exact, needs, pour_step) returns stations {
     any row in pour_rows(stations, needs) {

@@ -1,4 +1,4 @@
-// Reads the schedule, the trough types, the deck layout and the reagent list from CSV.
+// Reads the schedule, the trough types, the deck and the reagent list from CSV.
 import csv
 import ./cells {
   Name, NameOrBlank, Reagent, ReagentOrBlank, VolumeOrBlank, has_letter_or_digit, looks_blank,

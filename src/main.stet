@@ -62,14 +62,14 @@ claim before inputs.parse_reagents(file, troughs) {
 }
 
 claim before cross_check.check_files_and_fix_positions(deck, mentions) {
-  any inputs.parse_deck(_, _) returned layout {
-    any inputs.parse_schedule(_) returned steps {
-      deck == layout.deck and any cli.read<Options>(_, _, _, _, _) returned options {
+  any inputs.parse_deck(_, _) returned deck_file {
+    any inputs.parse_schedule(_) returned schedule_file {
+      deck == deck_file.deck and any cli.read<Options>(_, _, _, _, _) returned options {
         if options.reagents is none {
-          mentions == layout.mentions + steps.mentions
+          mentions == deck_file.mentions + schedule_file.mentions
         } else {
           any inputs.parse_reagents(_, _) returned listed {
-            mentions == layout.mentions + steps.mentions + listed.mentions
+            mentions == deck_file.mentions + schedule_file.mentions + listed.mentions
           }
         }
       }
@@ -78,7 +78,7 @@ claim before cross_check.check_files_and_fix_positions(deck, mentions) {
 }
 
 claim before plan.set_up(aspirations, deck, needs) {
-  (any inputs.parse_schedule(_) returned steps { aspirations == steps.aspirations })
+  (any inputs.parse_schedule(_) returned schedule_file { aspirations == schedule_file.aspirations })
     and cross_check.check_files_and_fix_positions returned deck
     and any cli.read<Options>(_, _, _, _, _) returned options {
       needs.overage == options.overage_nl

@@ -1,12 +1,12 @@
 // Rotates five items along the chain to `end`, or returns none if no chain gets there.
 fn rotated(starts: [Size], moves: [(Int, Int)], end: Size) -> List<Size>? {
-  steps = explore(5, starts, (from, to) => moves.has((from, to)))
+  links = explore(5, starts, (from, to) => moves.has((from, to)))
   var items: List<Size?> = [0, 1, 2, 3, 4]
-  rotate(edit items, steps, try steps.find_where(step => step.at == end))
+  rotate(edit items, links, try links.find_where(link => link.at == end))
   items.filter_map(item => item)
 }
 
-test "each item on a chain moves a step along, and the last goes back to its start" {
+test "each item on a chain moves one link along, and the last goes back to its start" {
   expect rotated([3], [(3, 0), (0, 2), (0, 4), (4, 3)], 4) == [3, 1, 2, 4, 0]
 }
 

@@ -41,11 +41,11 @@ fn best_free(holders: [Size?], demand: Demand, slots: [Slot]) -> Size? {
   best
 }
 
-// Of the steps that reach a free trough, finds one with the least dead volume.
-fn best_end(steps: [moves.Step], holders: [Size?], slots: [Slot]) -> Size? {
+// Of the links that reach a free trough, finds one with the least dead volume.
+fn best_end(links: [moves.Link], holders: [Size?], slots: [Slot]) -> Size? {
   last =
-    try steps.find_min_by(step => (holders[step.at] is not none, slots[step.at].trough.dead_volume))
-  if holders[steps[last].at] is none { last } else { none }
+    try links.find_min_by(link => (holders[link.at] is not none, slots[link.at].trough.dead_volume))
+  if holders[links[last].at] is none { last } else { none }
 }
 
 fn suited_to(demand: Demand, slots: [Slot]) -> List<Size> {
@@ -83,17 +83,17 @@ fn make_room(edit holders: [Size?], demands: [Demand], next: Size, slots: [Slot]
     return true
   }
 
-  steps = moves.explore(slots.size, suited_to(demand, slots), (from, to) => {
+  links = moves.explore(slots.size, suited_to(demand, slots), (from, to) => {
     holders[from] is some(holder) and demands[holder].suits(slots[to])
   })
 
-  last = best_end(steps, holders, slots) else {
-    proof crowding_leaves_no_room(steps.map(step => step.at), holders, demands, next, slots)
+  last = best_end(links, holders, slots) else {
+    proof crowding_leaves_no_room(links.map(link => link.at), holders, demands, next, slots)
     return false
   }
 
-  holders[steps[last].at] = next
-  moves.rotate(edit holders, steps, last)
+  holders[links[last].at] = next
+  moves.rotate(edit holders, links, last)
   true
 }
 
@@ -112,13 +112,13 @@ fn settle(edit holders: [Size?], demands: [Demand], next: Size, slots: [Slot]) {
   })
 
   better.sort_by(at => slots[at].trough.dead_volume)
-  steps = moves.explore(slots.size, better, (from, to) => match holders[from] {
+  links = moves.explore(slots.size, better, (from, to) => match holders[from] {
     some(holder) => holder > next and demands[holder].suits(slots[to])
     none => slots[from].trough.dead_volume == slots[to].trough.dead_volume
   })
 
-  if steps.find_where(step => step.at == home) is some(last) {
-    moves.rotate(edit holders, steps, last)
+  if links.find_where(link => link.at == home) is some(last) {
+    moves.rotate(edit holders, links, last)
   }
 }
 

@@ -196,20 +196,20 @@ pub proof fn never_runs_dry(
   deck: Deck,
   needs: Needs,
   pour_step: PourStep,
-  step: Size,
+  index: Size,
 ) {
-  require step < schedule.size
+  require index < schedule.size
   claim if set_up(schedule, deck, needs) returns stations {
     every station in round_fills(stations, needs, pour_step) {
-      if station.pour is some(pour) and pour.reagent == schedule[step].reagent {
-        left = pour.fill - drawn(schedule[..step], pour.reagent, needs)
-        next = schedule[step].channels
-          * (schedule[step].volume_per_channel + needs.overage_of(pour.reagent))
+      if station.pour is some(pour) and pour.reagent == schedule[index].reagent {
+        left = pour.fill - drawn(schedule[..index], pour.reagent, needs)
+        next = schedule[index].channels
+          * (schedule[index].volume_per_channel + needs.overage_of(pour.reagent))
         left - next >= station.slot.trough.dead_volume and left <= station.slot.trough.capacity
       }
     }
   }
 
-  // What's drawn up to the end of this step is part of what the fill covers.
-  drawn_so_far(schedule, needs, step)
+  // What's drawn up to the end of this aspiration is part of what the fill covers.
+  drawn_so_far(schedule, needs, index)
 }

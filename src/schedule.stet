@@ -63,12 +63,12 @@ pub fn totals(schedule: [Aspiration], needs: Needs) -> Totals {
   Totals { counted, uncounted }
 }
 
-// What's drawn before a step, and in it, is no more than what the whole run draws.
-pub proof fn drawn_so_far(schedule: [Aspiration], needs: Needs, step: Size) {
-  require step < schedule.size
+// What's drawn before an aspiration, and in it, is no more than what the whole run draws.
+pub proof fn drawn_so_far(schedule: [Aspiration], needs: Needs, index: Size) {
+  require index < schedule.size
 
-  spec next = schedule[step]
-  spec before = drawn(schedule[..step], next.reagent, needs)
+  spec next = schedule[index]
+  spec before = drawn(schedule[..index], next.reagent, needs)
   claim before >= 0
   claim before + next.channels * (next.volume_per_channel + needs.overage_of(next.reagent))
     <= drawn(schedule, next.reagent, needs)

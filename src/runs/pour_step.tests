@@ -164,12 +164,12 @@ fn without_fills(sheet_text: Str) -> List<Text> {
   })
 }
 
-type Step = Int where 1 <= it <= 70_000
+type SmallPourStep = Int where 1 <= it <= 70_000
 
 test "a pour step rounds any run's fills, and changes nothing else" (
   draws: Draws,
   shapes: Shapes,
-  pour_step: Step,
+  pour_step: SmallPourStep,
 ) with scenarios {
   in_lab(() => {
     write_run(draws, shapes)
