@@ -86,12 +86,12 @@ pub fn parse_schedule(file: CsvFile) -> ScheduleFile {
     }
 
     key = spelling_key(row.reagent)
-    spelling = spellings.get(key)
-    if spelling is some(first) and first != row.reagent {
-      fail Mistake { origin, problem: spelled_twice(row.reagent, first) }
+    is_first_use = match spellings.get(key) {
+      none => true
+      some(first) if first == row.reagent => false
+      some(first) => fail Mistake { origin, problem: spelled_twice(row.reagent, first) }
     }
 
-    is_first_use = spelling is none
     if is_first_use { spellings[key] = row.reagent }
 
     position = name_in(row.position)
