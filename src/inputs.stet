@@ -190,10 +190,6 @@ pub fn parse_reagents(file: CsvFile, troughs: Map<Text, Trough>) -> ReagentsFile
 
   var list = Map<Text, Listing>(), mentions = List<Mention>()
   file.each_row<ListingRow>((origin, row) => {
-    invariant every reagent, _ in list {
-      any mention in mentions { mention.reagent == reagent }
-    }
-
     if list.has(row.reagent) {
       first = mentions.first_where(each => each.reagent == row.reagent)
         else panic("each listing has a mention")

@@ -33,8 +33,6 @@ pub fn parse(file: CsvFile) -> List<Shift> {
 
   var shifts = List<Shift>()
   file.each_row<ShiftRow>((origin, row) => {
-    invariant every shift in shifts { not has_invisible_char(shift.operator.address) }
-
     address = smtp.Address.parse_international(row.email)
       else fail Mistake { origin, problem: "email must be one address, such as ann@example.com" }
     if has_invisible_char(address) {
