@@ -85,11 +85,11 @@ Warnings:
 
 Mail:
 
-- The sheet is printed before it's mailed, and the mail goes to whoever is on shift by then. Where
-  shifts overlap, it's the operator who started last, and among those, the one listed first.
+- The mail goes to whoever is on shift once the sheet has been printed. Where shifts overlap, it's
+  the operator who started last, and among those, the one listed first.
 - A shift includes the moment of its start, but not that of its end.
 - If SMTP_LOGIN is set, a relay gets the mail only after that login, and the login only over TLS. An
   empty SMTP_LOGIN counts as not set.
-- Each run tries the mail once, and running again sends another copy.
+- Running the command again sends another copy.
 - The relay gets 30 seconds for each command, and 10 minutes to confirm the whole mail. One that
   offers PIPELINING gets 30 seconds for MAIL, RCPT and DATA together.
